@@ -1,0 +1,39 @@
+// The operations on big integers that the library leaves out.
+import big { Integer }
+
+// A number that says how much work to do, such as an exponent. Nothing larger could be computed,
+// and the product of two always fits in an Int.
+pub type Count = Int where -1_000_000_000 <= it <= 1_000_000_000
+
+pub data TooLarge {}
+
+pub fn integer(n: Int) -> Integer { Integer.from_int(n) }
+
+pub fn to_count(n: Integer) -> Count {
+  small = n.to_int() else fail TooLarge {}
+  Count.of(small) else fail TooLarge {}
+}
+
+pub fn is_less(a: Integer, b: Integer) -> Bool { a.compare(b) < 0 }
+
+// The result is never negative.
+pub fn gcd(a: Integer, b: Integer) -> Integer { a.magnitude.gcd(b.magnitude).to_integer() }
+
+// Returns none unless `divisor` goes into `dividend` a whole number of times.
+pub fn exact_quotient(dividend: Integer, divisor: Integer) -> Integer? {
+  division = try dividend.div_rem_truncated(divisor)
+  if division.remainder.is_zero() { division.quotient } else { none }
+}
+
+// Divides by a number that's known to be a factor.
+pub fn cancel(dividend: Integer, factor: Integer) -> Integer {
+  exact_quotient(dividend, factor) else panic("only a factor is canceled")
+}
+
+expect gcd(integer(-12), integer(18)) == integer(6)
+expect exact_quotient(integer(-12), integer(4)) == integer(-3)
+expect exact_quotient(integer(13), integer(4)) is none
+expect exact_quotient(integer(0), integer(0)) is none
+expect to_count(integer(10).pow(9)) == 1_000_000_000
+expect to_count(integer(10).pow(10)) fails TooLarge {}
+expect to_count(integer(10).pow(30)) fails TooLarge {}
