@@ -1,0 +1,60 @@
+// Exact fractions of integers.
+import big { Integer }
+import ./integers { integer }
+
+// It's kept in lowest terms with a positive denominator, so `==` compares values.
+pub type Rational { pub readonly numerator: Integer, pub readonly denominator: Integer }
+
+pub fn Rational.new(numerator: Integer, denominator: Integer) -> Rational {
+  require not denominator.is_zero()
+
+  common = integers.gcd(numerator, denominator).mul_int(denominator.sign())
+  Rational {
+    numerator: integers.cancel(numerator, common),
+    denominator: integers.cancel(denominator, common),
+  }
+}
+
+pub fn Rational.of(numerator: Int, denominator: Int = 1) -> Rational {
+  Rational(integer(numerator), integer(denominator))
+}
+
+pub fn Rational.is_zero(self) -> Bool { @numerator.is_zero() }
+pub fn Rational.is_one(self) -> Bool { @numerator == @denominator }
+
+pub fn Rational.to_integer(self) -> Integer? {
+  if @denominator == integer(1) { @numerator } else { none }
+}
+
+pub fn Rational.sub(self, other: Rational) -> Rational {
+  Rational(
+    @numerator.mul(other.denominator).sub(other.numerator.mul(@denominator)),
+    @denominator.mul(other.denominator),
+  )
+}
+
+pub fn Rational.is_less(self, other: Rational) -> Bool { @sub(other).numerator.negative }
+
+pub fn Rational.mul(self, other: Rational) -> Rational {
+  Rational(@numerator.mul(other.numerator), @denominator.mul(other.denominator))
+}
+
+pub fn Rational.reciprocal(self) -> Rational { Rational(@denominator, @numerator) }
+
+pub fn Rational.pow(self, exponent: Integer) -> Rational {
+  if exponent.negative { return @reciprocal().pow(exponent.neg()) }
+
+  // The powers of 1 and -1 stay small, however large the exponent is.
+  if @numerator.abs() == @denominator {
+    return if exponent.magnitude.is_odd() { self } else { Rational.of(1) }
+  }
+
+  count = integers.to_count(exponent)
+  Rational { numerator: @numerator.pow(count), denominator: @denominator.pow(count) }
+}
+
+expect Rational.of(2, -4) == Rational.of(-1, 2) and Rational.of(0, -4) == Rational.of(0)
+expect Rational.of(1, 2).sub(Rational.of(1, 3)) == Rational.of(1, 6)
+expect Rational.of(-2, 3).pow(integer(-3)) == Rational.of(-27, 8)
+expect Rational.of(-1).pow(integer(10).pow(30).add_int(1)) == Rational.of(-1)
+expect Rational.of(2).pow(integer(10).pow(30)) fails integers.TooLarge {}
