@@ -30,6 +30,15 @@ pub fn cancel(dividend: Integer, factor: Integer) -> Integer {
   exact_quotient(dividend, factor) else panic("only a factor is canceled")
 }
 
+pub fn factorial(n: Integer) -> Integer {
+  require not n.negative
+
+  var product = integer(1)
+  for factor in 2..=to_count(n) { product = product.mul_int(factor) }
+  product
+}
+
+expect factorial(integer(0)) == integer(1) and factorial(integer(5)) == integer(120)
 expect gcd(integer(-12), integer(18)) == integer(6)
 expect exact_quotient(integer(-12), integer(4)) == integer(-3)
 expect exact_quotient(integer(13), integer(4)) is none
