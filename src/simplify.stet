@@ -1,0 +1,169 @@
+// Turns an expression into a Combination. Each divisor and factorial is examined as it was written,
+// before anything cancels, so no point where the expression is undefined gets lost.
+import big { Integer }
+import ./expression { Expression }
+import ./fraction { Fraction }
+import ./hypergeometric { Combination, Factorial, Term, Weight }
+import ./integers { integer }
+import ./polynomial { Polynomial }
+import ./rational { Rational }
+import ./roots
+
+// `index` takes every integer from `start` on. `fixed` may be any integer.
+pub data Scope { index: Text, start: Integer, fixed: Text? = none }
+
+pub type Cause = zero_divisor | negative_factorial
+
+// When the index is `at`, `part` is a divisor that's 0, or the negative argument of a factorial.
+pub data Undefined { at: Integer, part: Expression, cause: Cause }
+
+pub type Reason = name | divisor | fixed_divisor | exponent | base | factorial
+pub data Unsupported { part: Expression, reason: Reason }
+
+// The result has the expression's value everywhere in the scope.
+pub fn simplify(expression: Expression, scope: Scope) -> Combination {
+  var reader = Reader { scope }
+  simplified = reader.visit(expression)
+  if reader.undefined is some(earliest) { fail earliest }
+  if reader.unsupported is some(first) { fail first }
+  simplified else panic("a part is only given up for a reason")
+}
+
+// A visit carries on after trouble, in case another part is undefined sooner.
+type Reader { scope: Scope, undefined: Undefined? = none, unsupported: Unsupported? = none }
+
+fn Reader.note_undefined(edit self, at: Integer, part: Expression, cause: Cause) {
+  if @undefined is some(known) and not integers.is_less(at, known.at) { return }
+  @undefined = Undefined { at, part, cause }
+}
+
+fn Reader.refuse(edit self, part: Expression, reason: Reason) -> Combination? {
+  if @unsupported is none { @unsupported = Unsupported { part, reason } }
+  none
+}
+
+// Returns none if the expression has no Combination.
+fn Reader.visit(edit self, expression: Expression) -> Combination? {
+  match expression {
+    :number(n) => constant(Rational(n.to_integer(), integer(1)))
+    :name(name) => @visit_name(name)
+    :sum(parts) => Combination((try @visit_all(parts)).flat_map(part => part.terms))
+    :product(factors) => product(try @visit_all(factors))
+    :negative(inner) => (try @visit(inner)).neg()
+    :reciprocal(inner) => @invert(try @visit(inner), inner)
+    :power(base, exponent) => @visit_power(base, exponent)
+    :factorial(argument) => @visit_factorial(argument)
+  }
+}
+
+fn Reader.visit_all(edit self, parts: [Expression]) -> List<Combination>? {
+  visited = parts.filter_map(part => @visit(part))
+  if visited.size == parts.size { visited } else { none }
+}
+
+fn Reader.visit_name(edit self, name: Str) -> Combination? {
+  if name == @scope.index {
+    return Combination.of(Fraction.whole(Polynomial.monomial(1)))
+  }
+
+  if @scope.fixed != name { return @refuse(:name(name), :name) }
+  Combination([Term { ..Term.of(Fraction.one()), weight: Weight { ..Weight.one(), degree: 1 } }])
+}
+
+// Powers and factorials are never 0, so a divisor is 0 just where its coefficient is.
+fn Reader.invert(edit self, divisor: Combination, written: Expression) -> Combination? {
+  if divisor.is_zero() {
+    @note_undefined(@scope.start, written, :zero_divisor)
+    return none
+  }
+
+  [term] = divisor.terms else return @refuse(written, :divisor)
+  zeros = roots.integer_roots(term.coefficient.numerator)
+  if zeros.first_where(zero => not integers.is_less(zero, @scope.start)) is some(zero) {
+    @note_undefined(zero, written, :zero_divisor)
+  }
+
+  if term.weight.degree > 0 { return @refuse(written, :fixed_divisor) }
+  Combination([term.pow(-1)])
+}
+
+fn Reader.visit_power(edit self, base: Expression, exponent: Expression) -> Combination? {
+  visited = try @visit_all([base, exponent])
+  linear = to_linear(visited[1]) else return @refuse(exponent, :exponent)
+  if to_constant(visited[0]) is some(number) and not number.is_zero() {
+    return Combination([exponential(number, linear)])
+  }
+
+  if not linear.is_constant() { return @refuse(:power(base, exponent), :base) }
+  raised = if linear.offset.negative { try @invert(visited[0], base) } else { visited[0] }
+  raised.pow(integers.to_count(linear.offset.abs()))
+}
+
+fn exponential(base: Rational, exponent: Linear) -> Term {
+  Term {
+    coefficient: Fraction.constant(base.pow(exponent.offset)),
+    base: base.pow(exponent.slope),
+    factorials: [],
+    weight: Weight { degree: 0, base: base.pow(exponent.fixed_slope) },
+  }
+}
+
+fn Reader.visit_factorial(edit self, argument: Expression) -> Combination? {
+  linear = to_linear(try @visit(argument)) else return @refuse(argument, :factorial)
+  if not linear.fixed_slope.is_zero() { return @refuse(argument, :factorial) }
+  if first_negative(linear, @scope.start) is some(at) {
+    @note_undefined(at, argument, :negative_factorial)
+    return none
+  }
+
+  if linear.is_constant() {
+    return constant(Rational(integers.factorial(linear.offset), integer(1)))
+  }
+
+  factorial = Factorial { slope: integers.to_count(linear.slope), offset: linear.offset, power: 1 }
+  Combination([Term { ..Term.of(Fraction.one()), factorials: [factorial] }])
+}
+
+// Returns the first k from `start` on at which slope*k + offset is negative.
+fn first_negative(linear: Linear, start: Integer) -> Integer? {
+  if linear.slope.mul(start).add(linear.offset).negative { return start }
+  if not linear.slope.negative { return none }
+  last_allowed = linear.offset.div_rem_floor(linear.slope.neg()) else panic("the slope isn't 0")
+  last_allowed.quotient.add_int(1)
+}
+
+// slope*k + fixed_slope*n + offset
+pub data Linear { slope: Integer, fixed_slope: Integer, offset: Integer }
+
+fn Linear.is_constant(self) -> Bool { @slope.is_zero() and @fixed_slope.is_zero() }
+
+pub fn to_linear(value: Combination) -> Linear? {
+  var linear = Linear { slope: integer(0), fixed_slope: integer(0), offset: integer(0) }
+  for term in value.terms {
+    is_plain = term.base.is_one() and term.weight.base.is_one() and term.factorials.is_empty()
+    if not is_plain or term.coefficient.denominator != Polynomial.one() { return none }
+    polynomial = term.coefficient.numerator
+    if polynomial.degree() + term.weight.degree > 1 { return none }
+    if term.weight.degree == 1 {
+      linear.fixed_slope = polynomial.coefficient(0)
+    } else {
+      linear.slope = polynomial.coefficient(1)
+      linear.offset = polynomial.coefficient(0)
+    }
+  }
+
+  linear
+}
+
+fn constant(value: Rational) -> Combination { Combination.of(Fraction.constant(value)) }
+
+fn to_constant(value: Combination) -> Rational? {
+  [term] = value.terms else return if value.is_zero() { Rational.of(0) } else { none }
+  if term.kernel() == Term.of(Fraction.one()) { term.coefficient.to_constant() } else { none }
+}
+
+fn product(factors: [Combination]) -> Combination {
+  var total = Combination.of(Fraction.one())
+  for factor in factors { total = total.mul(factor) }
+  total
+}

@@ -1,0 +1,92 @@
+import ./model { Exact, Piece, Small }
+import ./parser
+
+fn from(start: Int, text: Str) -> Combination {
+  simplify(parser.parse(text), Scope { index: "k", start: integer(start), fixed: "n" })
+}
+
+fn are_equal(left: Str, right: Str) -> Bool { from(1, left).sub(from(1, right)).is_zero() }
+
+// Says what stops the expression from being simplified.
+fn trouble(start: Int, text: Str) -> Text {
+  _ = from(start, text) catch e {
+    return match e {
+      Undefined(found) => "{found.cause.name} {found.part} at {found.at}"
+      Unsupported(found) => "{found.reason.name} {found.part}"
+      else => "{e}"
+    }
+  }
+
+  "none"
+}
+
+test "different spellings of a term agree" {
+  expect are_equal("(k + 1)!", "(k + 1)*k*(k - 1)!")
+  expect are_equal("2^(2k + 1)", "2*4^k")
+  expect are_equal("(2^k + 1)^2", "4^k + 2^(k + 1) + 1")
+  expect are_equal("2^(n - k)*(n - k)", "n*2^n*0.5^k - k*2^n/2^k")
+  expect are_equal("(k/3!)^-2", "36/k^2")
+  expect are_equal("(k - 1)^0 + 0^0 + 0^2", "2")
+  expect are_equal("1/((k + 1)! - k!)", "1/(k*k!)")
+  expect not are_equal("(2k)!", "2^k*k!")
+}
+
+test "an undefined point is found even if it would cancel" {
+  expect trouble(1, "(k - 5)/(k - 5)") == "zero_divisor k - 5 at 5"
+  expect trouble(1, "1/(k - 5) - 1/(k - 5)") == "zero_divisor k - 5 at 5"
+  expect trouble(1, "0*(k - 5)^-1") == "zero_divisor k - 5 at 5"
+  expect trouble(1, "(1/(k - 5))^0") == "zero_divisor k - 5 at 5"
+  expect trouble(1, "1/(1/(k - 5))") == "zero_divisor k - 5 at 5"
+  expect trouble(0, "2^(k^2/k)") == "zero_divisor k at 0"
+  expect trouble(0, "1/((k + 1)! - k!)") == "zero_divisor (k + 1)! - k! at 0"
+  expect trouble(0, "k*(k - 1)!") == "negative_factorial k - 1 at 0"
+  expect trouble(1, "(9 - 2k)!/(9 - 2k)!") == "negative_factorial 9 - 2*k at 5"
+  expect trouble(1, "k + 0*(-1)!") == "negative_factorial -1 at 1"
+  expect trouble(4, "1/(k - k)") == "zero_divisor k - k at 4"
+  expect trouble(1, "1/(k^2 - 10^40)") == "zero_divisor k^2 - 10^40 at 100000000000000000000"
+}
+
+test "the earliest undefined point is the one reported" {
+  expect trouble(1, "(7 - k)! + k^k + 1/(k - 9) + 1/(k - 3)") == "zero_divisor k - 3 at 3"
+}
+
+test "a point outside the range is no trouble" {
+  expect trouble(6, "1/(k - 5) + (k - 6)! + 1/(2k - 15)") == "none"
+}
+
+test "what isn't hypergeometric is refused" {
+  expect trouble(1, "1/(2^k + 1)") == "divisor 2^k + 1"
+  expect trouble(1, "1/(n - k)") == "divisor n - k"
+  expect trouble(1, "k/n") == "fixed_divisor n"
+  expect trouble(1, "2^(k^2)") == "exponent k^2"
+  expect trouble(1, "2^(n*k)") == "exponent n*k"
+  expect trouble(1, "k^(1/2)") == "exponent 1/2"
+  expect trouble(1, "k^k") == "base k^k"
+  expect trouble(1, "n^k") == "base n^k"
+  expect trouble(1, "0^k") == "base 0^k"
+  expect trouble(1, "(k/2)!") == "factorial k/2"
+  expect trouble(1, "(n - k)!") == "factorial n - k"
+  expect trouble(1, "x*k") == "name x"
+}
+
+fn Combination.value(self, k: Int, n: Int) -> Exact {
+  in_n = Combination(@at(0, integer(k)).terms.map(term => term.with_weight_merged()))
+  number = to_constant(in_n.at(0, integer(n))) else panic("no variable is left")
+  Exact { top: number.numerator, bottom: number.denominator }
+}
+
+test "agrees with a calculator" (left: List<Piece>, right: List<Piece>, start: Small) {
+  weight = each("1", "-n*3^n")
+  text = "{model.product_text(left)} + ({weight})*({model.product_text(right)})^2"
+  written = parser.parse(text)
+  points = List.filled_by(9, step => start + step)
+  undefined_at = points.first_where(k => model.value(written, k, 2) is none)
+  simplified = from(start, text) catch Undefined(found) {
+    expect found.at.to_int() == undefined_at
+    return
+  }
+
+  for k in points {
+    expect model.value(written, k, 2) is some(expected) and simplified.value(k, 2).equals(expected)
+  }
+}
