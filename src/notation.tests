@@ -1,0 +1,48 @@
+import ./model { Piece, Small }
+import ./parser
+
+fn scope_from(start: Int) -> Scope { Scope { index: "k", start: integer(start), fixed: "n" } }
+
+fn value_of(text: Str, start: Int) -> Combination {
+  simplify.simplify(parser.parse(text), scope_from(start))
+}
+
+fn tidied(text: Str, start: Int = 1) -> Text { "{write(value_of(text, start), scope_from(start))}" }
+
+test "polynomials are factored" {
+  expect tidied("k^3/3 + k^2/2 + k/6") == "k*(k + 1)*(2*k + 1)/6"
+  expect tidied("(2 - 2k^4)/(k^2 + 4k + 4)") == "-2*(k - 1)*(k + 1)*(k^2 + 1)/(k + 2)^2"
+  expect tidied("k - k") == "0"
+  expect tidied("-1/2") == "-1/2"
+}
+
+test "powers and factorials take in their neighbors" {
+  expect tidied("2*2^k - 2") == "2^(k + 1) - 2"
+  expect tidied("(1/2)^k/4") == "1/2^(k + 2)"
+  expect tidied("(-2/3)^k*(-1)^n*n^2") == "n^2*(-1)^n*(-2/3)^k"
+  expect tidied("(k + 1)*k!") == "(k + 1)!"
+  expect tidied("2(k + 1)(2k + 1)(2k)!/k!^2") == "(2*k + 2)!/(k!)^2"
+}
+
+test "a factorial isn't lowered to where it would be undefined" {
+  expect tidied("k/k!", start: 1) == "1/(k - 1)!"
+  expect tidied("k/k!", start: 0) == "k/k!"
+}
+
+expect tidied("-(k + 2)/2^k + 2") == "2 - (k + 2)/2^k"
+
+test "a difference is left as a subtraction of polynomials" {
+  expect "{write_difference(value_of("(k + 1)! - 1", 0), scope_from(1))}" == "((k + 1) - 1)*k!"
+  expect "{write_difference(value_of("k/(k + 1)", 0), scope_from(1))}"
+    == "(k^2 - (k^2 - 1))/(k*(k + 1))"
+}
+
+test "what's written has the same value" (left: List<Piece>, right: List<Piece>, start: Small) {
+  text = "{model.product_text(left)} - n*2^n*{model.product_text(right)}"
+  value = value_of(text, start) catch simplify.Undefined(_) { return }
+  written = parser.parse("{write(value, scope_from(start))}")
+  for k in start..start + 5 {
+    expected = model.value(parser.parse(text), k, 3) else panic("the term is defined")
+    expect model.value(written, k, 3) is some(found) and found.equals(expected)
+  }
+}
