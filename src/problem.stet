@@ -1,0 +1,100 @@
+// The sum that the user asked about.
+import big { Integer }
+import scan
+import ./expression { Expression }
+import ./hypergeometric { Combination }
+import ./integers { Count, integer }
+import ./notation
+import ./parser
+import ./polynomial { Polynomial }
+import ./simplify { Linear, Scope }
+
+// The index runs from `start` to `slope*length + offset`.
+pub data Range { index: Text, start: Integer, length: Text, slope: Count, offset: Integer }
+  where slope > 0 and index != length
+
+pub fn Range.end(self) -> Expression {
+  notation.write_polynomial(Polynomial.linear(integer(@slope), @offset), @length)
+}
+
+// Returns the least length at which the range's end is at least `point`.
+pub fn Range.length_reaching(self, point: Integer) -> Integer {
+  division = @offset.sub(point).div_rem_floor(integer(@slope)) else panic("the slope isn't 0")
+  division.quotient.neg()
+}
+
+// Where the term has to be defined. The length has no limit, so this has no end.
+pub fn Range.term_scope(self) -> Scope { Scope { index: @index, start: @start, fixed: @length } }
+
+// Where a sum up to the index has to be defined, which includes the empty sum.
+pub fn Range.partial_scope(self) -> Scope { Scope { ..@term_scope(), start: @start.sub_int(1) } }
+
+// Where the final formula has to be defined.
+pub fn Range.formula_scope(self) -> Scope {
+  Scope { index: @length, start: @length_reaching(@start.sub_int(1)) }
+}
+
+// Only `read` makes one, so the term is defined all through the range.
+pub type Problem {
+  pub readonly written: Expression,
+  pub readonly term: Combination,
+  pub readonly range: Range,
+}
+
+pub type Refusal =
+  | unreadable(what: Text, text: Text, error: scan.ParseError)
+  | bad_start
+  | bad_end
+  | two_indexes(Text, Text)
+  | unsupported(simplify.Unsupported, Range)
+  | undefined(simplify.Undefined, Range)
+
+pub fn read(term_text: Str, start_text: Str, end_text: Str) -> Problem {
+  written = parse("the term", term_text)
+  range = read_range(written, parse("--from", start_text), parse("--to", end_text))
+  term = simplify.simplify(written, range.term_scope()) catch e {
+    match e {
+      simplify.Undefined(found) => fail Refusal.undefined(found, range)
+      simplify.Unsupported(found) => fail Refusal.unsupported(found, range)
+      integers.TooLarge(too_large) => fail too_large
+    }
+  }
+
+  Problem { written, term, range }
+}
+
+fn parse(what: Str, text: Str) -> Expression {
+  parser.parse(text) catch error { fail Refusal.unreadable(what, text, error) }
+}
+
+// The length is the variable in the upper limit, and the index is the term's other variable.
+fn read_range(term: Expression, start: Expression, end: Expression) -> Range {
+  [length] = end.names() else fail Refusal.bad_end
+  last = read_limit(end, length) else fail Refusal.bad_end
+  if last.slope.sign() <= 0 { fail Refusal.bad_end }
+  if not start.names().is_empty() { fail Refusal.bad_start }
+  first = read_limit(start, length) else fail Refusal.bad_start
+  index = match term.names().filter(name => name != length) {
+    [] => if length == "k" { "i" } else { "k" }
+    [only] => only
+    [one, another, ..] => fail Refusal.two_indexes(one, another)
+  }
+
+  Range {
+    index,
+    start: first.offset,
+    length,
+    slope: integers.to_count(last.slope),
+    offset: last.offset,
+  }
+}
+
+fn read_limit(limit: Expression, length: Str) -> Linear? {
+  everywhere = Scope { index: length, start: integer(Int.min_value()) }
+  value = simplify.simplify(limit, everywhere) catch simplify.Undefined(_)
+      | simplify.Unsupported(_) {
+    return none
+  }
+
+  simplify.to_linear(value)
+}
