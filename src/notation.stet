@@ -94,16 +94,30 @@ fn write_term(untidy: Term, extra_factor: Expression?, scope: Scope) -> Expressi
   product.finish()
 }
 
-// Moves each factorial's argument up or down for as long as that shortens the coefficient. So k!/k
-// becomes (k - 1)!, but k/k! stays as it is if k can be 0.
+// Moves the factorials' arguments up or down to shorten the coefficient. So k!/k becomes (k - 1)!,
+// but k/k! stays as it is if k can be 0.
 fn absorb_into_factorials(term: Term, start: Integer) -> Term {
+  // Moving one at a time can get stuck, as in (2k + 2)!/(k + 1)!^2, so all are first moved
+  // together.
+  candidates =
+    [0, -1, 1].filter_map(steps => move_each_factorial(try move_all(term, steps, start), start))
+  candidates.min_by(each => total_degree(each.coefficient)) else panic("staying put is allowed")
+}
+
+fn move_all(term: Term, steps: Int, start: Integer) -> Term? {
+  var moved = term
+  for at, each in term.factorials {
+    moved = try move_factorial(moved, at, steps * each.slope, start)
+  }
+
+  moved
+}
+
+fn move_each_factorial(term: Term, start: Integer) -> Term {
   var shortest = term
   for at in 0..term.factorials.size {
     for direction in [1, -1] {
-      loop {
-        factorial = shortest.factorials[at]
-        if factorial.argument().at(start).add_int(direction).negative { break }
-        moved = shortest.with_offset(at, factorial.offset.add_int(direction))
+      while move_factorial(shortest, at, direction, start) is some(moved) {
         if total_degree(moved.coefficient) >= total_degree(shortest.coefficient) { break }
         shortest = moved
       }
@@ -111,6 +125,13 @@ fn absorb_into_factorials(term: Term, start: Integer) -> Term {
   }
 
   shortest
+}
+
+// Returns none if the factorial would be undefined at `start`.
+fn move_factorial(term: Term, at: Size, distance: Int, start: Integer) -> Term? {
+  factorial = term.factorials[at]
+  if factorial.argument().at(start).add_int(distance).negative { return none }
+  term.with_offset(at, factorial.offset.add_int(distance))
 }
 
 fn total_degree(fraction: Fraction) -> Int {

@@ -29,9 +29,11 @@ pub fn Range.term_scope(self) -> Scope { Scope { index: @index, start: @start, f
 // Where a sum up to the index has to be defined, which includes the empty sum.
 pub fn Range.partial_scope(self) -> Scope { Scope { ..@term_scope(), start: @start.sub_int(1) } }
 
-// Where the final formula has to be defined.
+// Where the final formula has to be defined. That leaves out the empty sum if it has a negative
+// length, which nobody needs and which can make a formula longer.
 pub fn Range.formula_scope(self) -> Scope {
-  Scope { index: @length, start: @length_reaching(@start.sub_int(1)) }
+  empty = @length_reaching(@start.sub_int(1))
+  Scope { index: @length, start: if empty.negative { @length_reaching(@start) } else { empty } }
 }
 
 // Only `read` makes one, so the term is defined all through the range.

@@ -3,10 +3,11 @@ fn range_text(term: Str, start: Str, end: Str) -> Text {
   "{range.index} = {range.start} to {range.end()}, {range.length} >= {range.formula_scope().start}"
 }
 
-test "the variables are found, and the length starts at the empty sum" {
+test "the variables are found, and so is the least length" {
   expect range_text("k^2", "1", "n") == "k = 1 to n, n >= 0"
   expect range_text("m - i", "0", "m-1") == "i = 0 to m - 1, m >= 0"
   expect range_text("1", "-2^3", "2(k + 1)") == "i = -8 to 2*k + 2, k >= -5"
+  expect range_text("k", "0", "n") == "k = 0 to n, n >= 0"
   expect range_text("n", "4", "2n") == "k = 4 to 2*n, n >= 2"
 }
 

@@ -1,0 +1,87 @@
+import ./model { Piece, Small }
+import ./parser
+
+fn formula(term: Str, from: Str = "1", to: Str = "n") -> Text? {
+  if solve(problem.read(term, from, to)) is :formula(found) { found.formula } else { none }
+}
+
+test "sums of polynomials" {
+  expect formula("0") == "0"
+  expect formula("1") == "n"
+  expect formula("k") == "n*(n + 1)/2"
+  expect formula("k^3") == "n^2*(n + 1)^2/4"
+  expect formula("k^4") == "n*(n + 1)*(2*n + 1)*(3*n^2 + 3*n - 1)/30"
+  expect formula("2k - 1") == "n^2"
+}
+
+test "sums of powers and factorials" {
+  expect formula("2^k", from: "0") == "2^(n + 1) - 1"
+  expect formula("k*2^k") == "(n - 1)*2^(n + 1) + 2"
+  expect formula("k/2^k") == "2 - (n + 2)/2^n"
+  expect formula("(-1)^k*k") == "(2*n + 1)*(-1)^n/4 - 1/4"
+  expect formula("k*k!") == "(n + 1)! - 1"
+  expect formula("k/(k + 1)!") == "1 - 1/(n + 1)!"
+  expect formula("(2k)!/(4^k*k!^2)", from: "0") == "(2*n + 1)!/(4^n*(n!)^2)"
+  expect formula("2^k + k*k! + 1") == "2^(n + 1) + (n + 1)! + n - 3"
+}
+
+test "sums of fractions" {
+  expect formula("1/(k(k + 1))") == "n/(n + 1)"
+  expect formula("1/k - 1/(k + 1)") == "n/(n + 1)"
+  expect formula("1/(k(k + 2))") == "n*(3*n + 5)/(4*(n + 1)*(n + 2))"
+  expect formula("1/(4k^2 - 1)") == "n/(2*n + 1)"
+  expect formula("k/(k^4 + k^2 + 1)") == "n*(n + 1)/(2*(n^2 + n + 1))"
+}
+
+test "the sums that loops give" {
+  expect formula("n - i - 1", from: "0", to: "n - 1") == "n*(n - 1)/2"
+  expect formula("j*2^(h - j)", from: "0", to: "h") == "2^(h + 1) - (h + 2)"
+  expect formula("(-1)^k*k", to: "2n") == "n"
+  expect formula("(k + 5)*(k + 5)!", from: "-5") == "(n + 6)! - 1"
+  expect formula("(-1)^k", from: "10^30") == "(-1)^n/2 + 1/2"
+}
+
+test "famous sums that have no formula" {
+  term = each("1/k", "1/k^2", "k!", "1/k!", "2^k/k", "(-1)^k/k", "(2k)!/k!^2", "1/(k^2 + 1)")
+  expect formula(term) is none
+  expect formula("{term} + k*3^k") is none
+}
+
+// Adds the terms up one by one, at the first few lengths that the formula covers.
+fn expect_true_sum(sum: Problem, found: Proof) {
+  range = sum.range
+  start = range.start.to_int() else panic("the start is small")
+  shortest = range.formula_scope().start.to_int() else panic("the length is small")
+  offset = range.offset.to_int() else panic("the offset is small")
+  for n in shortest..shortest + 4 {
+    var total = model.exact(0)
+    for k in start..=range.slope * n + offset {
+      total = total.plus(model.value(sum.written, k, n) else panic("the term is defined"))
+    }
+
+    expect model.value(parser.parse(found.formula), n, n) is some(value) and value.equals(total)
+  }
+}
+
+table End | text: Str {
+  plain   | "n"
+  short   | "n - 1"
+  double  | "2n + 1"
+}
+
+test "a planted formula is found, and is the true sum" (
+  pieces: List<Piece>,
+  start: Small,
+  end: End,
+) {
+  term = "{model.product_text(pieces, "(k + 1)")} - {model.product_text(pieces)}"
+  sum = problem.read(term, "{start}", end.text) catch problem.Refusal.undefined(_, _) { return }
+  :formula(found) = solve(sum) else panic("{term} telescopes")
+  expect_true_sum(sum, found)
+}
+
+test "any formula is the true sum" (left: List<Piece>, right: List<Piece>, start: Small, end: End) {
+  term = "{model.product_text(left)} - n*{model.product_text(right.first_items(1))}/2^n"
+  sum = problem.read(term, "{start}", end.text) catch problem.Refusal.undefined(_, _) { return }
+  if solve(sum) is :formula(found) { expect_true_sum(sum, found) }
+}
