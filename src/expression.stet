@@ -53,7 +53,7 @@ pub fn Expression.names(self) -> List<Text> {
 pub fn Expression.with_value(self, name: Str, value: Expression) -> Expression {
   match self {
     :number(_) => self
-    :name(other) => if other == name { value } else { self }
+    :name(other) => if other == name { copy value } else { self }
     :sum(parts) => :sum(parts.map(part => part.with_value(name, value)))
     :product(factors) => :product(factors.map(factor => factor.with_value(name, value)))
     :negative(inner) => :negative(inner.with_value(name, value))

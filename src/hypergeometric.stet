@@ -63,11 +63,10 @@ pub fn Term.step(self) -> Fraction {
 pub fn Term.neighbor_ratio(self) -> Fraction { @coefficient.neighbor_ratio().mul(@step()) }
 
 // Rewrites the same value with another offset in one of its factorials.
-pub fn Term.with_offset(self, at: Size, offset: Integer) -> Term {
-  var moved = self
-  moved.coefficient = @coefficient.mul(@factorials[at].ratio_to(offset))
-  moved.factorials[at].offset = offset
-  moved
+pub fn Term.with_offset(take self, at: Size, offset: Integer) -> Term {
+  @coefficient = @coefficient.mul(@factorials[at].ratio_to(offset))
+  @factorials[at].offset = offset
+  self
 }
 
 // Lowers each factorial that `other` has with a smaller offset. That never divides by 0, since the

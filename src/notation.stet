@@ -27,8 +27,9 @@ fn write_term_difference(term: Term, scope: Scope) -> Expression? {
   before = term.at(1, integer(-1))
   after = term.aligned_with(before)
   if after == before { return none }
+  shared = common_factor.gcd(after.coefficient.numerator, before.coefficient.numerator)
   common = Fraction(
-    common_factor.gcd(after.coefficient.numerator, before.coefficient.numerator),
+    if after.coefficient.numerator.leading().negative { shared.neg() } else { shared },
     common_factor.lcm(after.coefficient.denominator, before.coefficient.denominator),
   )
 
@@ -128,10 +129,11 @@ fn move_each_factorial(term: Term, start: Integer) -> Term {
 }
 
 // Returns none if the factorial would be undefined at `start`.
-fn move_factorial(term: Term, at: Size, distance: Int, start: Integer) -> Term? {
+fn move_factorial(take term: Term, at: Size, distance: Int, start: Integer) -> Term? {
   factorial = term.factorials[at]
   if factorial.argument().at(start).add_int(distance).negative { return none }
-  term.with_offset(at, factorial.offset.add_int(distance))
+  offset = factorial.offset.add_int(distance)
+  term.with_offset(at, offset)
 }
 
 fn total_degree(fraction: Fraction) -> Int {

@@ -13,6 +13,7 @@ pub data Proof {
   partial_sum: Text,        // S(k), the sum up to k
   base: Text,               // S just before the start, which is 0
   differences: List<Text>,  // S(k) - S(k - 1), step by step down to the term
+  whole_sum: Text,          // S at the end of the range, before it's tidied into the formula
 }
 
 pub fn write(problem: Problem, partial_sum: Combination) -> Proof {
@@ -20,13 +21,12 @@ pub fn write(problem: Problem, partial_sum: Combination) -> Proof {
   (scope, partial_scope) = (range.term_scope(), range.partial_scope())
   current = notation.write(partial_sum, partial_scope)
   previous = notation.write(partial_sum.at(1, integer(-1)), scope)
-  var differences = [
+  differences: List<Expression> = [
     Expression.sum([current, :negative(previous)]),
     notation.write_difference(partial_sum, scope),
     notation.write(problem.term, scope),
-  ].map(step => "{step}")
+  ]
 
-  differences.dedup()
   total = Combination(
     partial_sum.terms.map(term => term.at(range.slope, range.offset).with_weight_merged())
   )
@@ -34,7 +34,8 @@ pub fn write(problem: Problem, partial_sum: Combination) -> Proof {
     formula: "{notation.write(total, range.formula_scope())}",
     partial_sum: "{current}",
     base: "{current.with_value(range.index, expression.of_integer(partial_scope.start))}",
-    differences,
+    differences: differences.map(step => "{step}"),
+    whole_sum: "{current.with_value(range.index, range.end())}",
   }
 }
 
@@ -50,15 +51,14 @@ fn equations_hold(problem: Problem, proof: Proof) -> Bool {
   partial_sum = parser.parse(proof.partial_sum)
   empty_sum = partial_sum.with_value(index, expression.of_integer(range.partial_scope().start))
   previous = partial_sum.with_value(index, :sum([:name(index), expression.of_int(-1)]))
+  whole_sum = partial_sum.with_value(index, range.end())
   zero = expression.of_int(0)
   are_identical(empty_sum, zero, scope)
     and are_identical(parser.parse(proof.base), zero, scope)
     and are_identical(:sum([partial_sum, :negative(previous)]), problem.written, scope)
     and proof.differences.all(step => are_identical(parser.parse(step), problem.written, scope))
-    and are_identical(
-      parser.parse(proof.formula),
-      partial_sum.with_value(index, range.end()),
-      range.formula_scope(),
+    and [proof.whole_sum, proof.formula].all(
+      text => are_identical(parser.parse(text), whole_sum, range.formula_scope())
     )
 }
 

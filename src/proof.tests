@@ -16,6 +16,7 @@ test "a proof is written out, and passes the check" {
       "k*((2*k^2 + 3*k + 1) - (2*k^2 - 3*k + 1))/6",
       "k^2",
     ],
+    whole_sum: "n*(n + 1)*(2*n + 1)/6",
   }
 
   expect holds(squares(), proof_of_squares())
@@ -32,6 +33,7 @@ test "a mistake in any one line fails the check" {
   error = each(" + 1", " + 0/0", " + x", " +")
   expect not holds(squares(), Proof { ..good, formula: good.formula + error })
   expect not holds(squares(), Proof { ..good, partial_sum: good.partial_sum + error })
+  expect not holds(squares(), Proof { ..good, whole_sum: good.whole_sum + error })
   expect not holds(squares(), Proof { ..good, base: good.base + error })
   expect not holds(squares(), Proof { ..good, differences: good.differences + ["k^2" + error] })
 }

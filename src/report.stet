@@ -1,0 +1,180 @@
+// Words each answer for the user.
+import ./equation { Equation }
+import ./hypergeometric { Combination, Weight }
+import ./notation
+import ./polynomial { Polynomial }
+import ./problem { Problem }
+import ./proof { Proof }
+import ./summation { Obstacle }
+
+pub fn formula(problem: Problem, found: Proof) -> Text {
+  proved require proof.holds(problem, found)
+
+  (k, n) = (problem.range.index, problem.range.length)
+  """
+    The {title(problem)} is
+
+      {found.formula}
+
+    for every integer {n} >= {problem.range.formula_scope().start}.{constant_term_note(problem)}
+
+    Method
+    {indented(ratios(problem))}
+      Gosper's algorithm finds an expression whose successive differences are the terms:
+        S({k}) = {found.partial_sum}
+
+    {induction(problem, found)}
+
+    Each equation in the proof was checked as an exact identity.
+    """
+}
+
+fn title(problem: Problem) -> Text {
+  range = problem.range
+  "sum of {problem.written} for {range.index} = {range.start} to {range.end()}"
+}
+
+// Someone who types n^2 may have meant n as the index.
+fn constant_term_note(problem: Problem) -> Text {
+  (k, n) = (problem.range.index, problem.range.length)
+  if problem.written.names() != [n] { return "" }
+  " The terms are all the same, since {n} is the limit and {k} is the index."
+}
+
+fn indented(text: Str) -> Text { text.lines().map(line => "  {line}").join("\n") }
+
+fn ratios(problem: Problem) -> Text {
+  k = problem.range.index
+  if problem.term.is_zero() {
+    return "Every term is 0, so neighboring terms have no ratio."
+  }
+
+  if problem.term.terms is [only] {
+    return """
+      Neighboring terms, where they aren't 0, have the ratio
+        term({k} + 1)/term({k}) = {notation.write_fraction(only.neighbor_ratio(), k)}
+      """
+  }
+
+  var text = "The term has parts of different kinds, each with its own ratio of neighbors:"
+  for part in problem.term.terms {
+    written = notation.write(Combination([part]), problem.range.term_scope())
+    text.add("\n  {written} has the ratio {notation.write_fraction(part.neighbor_ratio(), k)}")
+  }
+
+  text
+}
+
+fn induction(problem: Problem, found: Proof) -> Text {
+  range = problem.range
+  (k, before) = (range.index, range.partial_scope().start)
+  fixed = if depends_on_length(problem) { ", with {range.length} held fixed" } else { "" }
+  """
+    Proof by induction that S({k}) is the sum up to {k}, for every {k} >= {before}{fixed}
+      Base. The sum up to {before} is empty, and
+    {chain("S({before})", [found.base, "0"])}
+      Step. For every {k} >= {range.start},
+    {chain("S({k}) - S({k} - 1)", found.differences)}
+      That is term({k}). So if S({k} - 1) is the sum up to {k} - 1, then S({k}) is the sum up to {k}.
+      The whole sum is therefore
+    {chain("S({range.end()})", [found.whole_sum, found.formula])}
+    """
+}
+
+// Writes `left = a = b` with the equals signs lined up, leaving out a step that changes nothing.
+fn chain(left: Str, steps: [Text]) -> Text {
+  var distinct_steps = copy steps
+  distinct_steps.dedup()
+  "    {left} = " + distinct_steps.join("\n    {" ".repeat(left.size)} = ")
+}
+
+fn depends_on_length(problem: Problem) -> Bool {
+  problem.term.terms.any(part => part.weight != Weight.one())
+}
+
+pub fn no_formula(problem: Problem, obstacle: Obstacle) -> Text {
+  claim if succeeds { result.contains(ruled_out(problem)) }
+
+  """
+    {ruled_out(problem)}
+
+    Why
+    {indented(reason(problem, obstacle))}
+    """
+}
+
+// When the limit is also in the term, a sum can have a formula without telescoping, as the binomial
+// theorem shows. So less is ruled out.
+fn ruled_out(problem: Problem) -> Text {
+  (k, n) = (problem.range.index, problem.range.length)
+  if depends_on_length(problem) {
+    return """
+      The {title(problem)} has no telescoping hypergeometric formula.
+
+      Ruled out: any formula for the sum up to {k} that holds for all large {k} and {n}, and that adds a
+        fixed number of pieces, each a product or quotient of polynomials, powers such as 2^{k} and
+        factorials such as (2*{k} + 1)!.
+      Not ruled out: a formula that only holds when the sum stops at {problem.range.end()}, or one that uses
+        other functions, such as harmonic numbers.
+      """
+  }
+
+  """
+    The {title(problem)} has no hypergeometric formula.
+
+    Ruled out: any formula that holds for all large {n}, and that adds a fixed number of pieces, each
+      a product or quotient of polynomials, powers such as 2^{n} and factorials such as (2*{n} + 1)!.
+    Not ruled out: a formula that uses other functions, such as harmonic numbers, integrals or
+      rounding, or an approximation.
+    """
+}
+
+fn reason(problem: Problem, obstacle: Obstacle) -> Text {
+  k = problem.range.index
+  form = obstacle.form
+  subject = if problem.term.terms.size == 1 {
+    "Neighboring terms have the ratio"
+  } else {
+    """
+      The term has parts of different kinds, which can't cancel each other, so each has to telescope.
+      One part is {notation.write(Combination([obstacle.part]), problem.range.term_scope())}, and its neighbors have the ratio
+      """
+  }
+
+  """
+    {subject}
+      {notation.write_fraction(obstacle.part.neighbor_ratio(), k)} = A({k})/B({k}) * C({k} + 1)/C({k})
+    with
+      A({k}) = {notation.write_polynomial(form.a, k)}
+      B({k}) = {notation.write_polynomial(form.b, k)}
+      C({k}) = {notation.write_polynomial(form.c, k)}
+    No root of B is 0, 1, 2, ... more than a root of A. So by Gosper's theorem, such a formula
+    exists only if some polynomial X solves
+      A({k})*X({k} + 1) - B({k} - 1)*X({k}) = C({k})
+    {contradiction(form.equation(), k)}
+    """
+}
+
+// Above this degree, the equations are too many to be worth reading.
+const highest_listed_degree = 4
+
+fn contradiction(equation: Equation, k: Str) -> Text {
+  bound = equation.degree_bound()
+  if bound < 0 {
+    return "But unless X is 0, the left side has a higher degree than the right."
+  }
+
+  opening = "Comparing the highest powers of {k} shows that X has degree at most {bound}."
+  if bound > highest_listed_degree {
+    return "{opening}\nMatching the coefficients then gives linear equations that contradict each other."
+  }
+
+  var text = opening
+  for degree in 0..=bound {
+    x = Polynomial.monomial(degree)
+    left_side = notation.write_polynomial(equation.left_side(x), k)
+    text.add("\n  X({k}) = {notation.write_polynomial(x, k)} makes the left side {left_side}")
+  }
+
+  text + "\nNo sum of constant multiples of these is C({k}), so there is no such X."
+}
