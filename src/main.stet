@@ -1,12 +1,15 @@
 import cli
 import io
+import ./complaint
+import ./integers
 import ./problem
 import ./report
 import ./summation
 
 // Finds a short formula for a sum of polynomials, powers and factorials, with a proof by induction.
 //
-// For example: closed-form 'k*k!'
+// For example: closed-form 'k*k!', or closed-form 'n - i' --from 0 --to 'n - 1'
+// It exits with 0 for a formula, 1 if there is none, 2 if it refuses and 3 for an undefined term.
 data Options {
   term: cli.AnyText,
   from: cli.AnyText?,  // the first value of the index, an integer (default 1)
@@ -19,6 +22,7 @@ table Exit   | code: u8 {
   formula    | 0
   no_formula | 1
   refused    | 2
+  undefined  | 3
 }
 
 fn answer(options: Options) -> Exit {
@@ -39,8 +43,22 @@ fn answer(options: Options) -> Exit {
   }
 }
 
+fn complain(exit: Exit, message: Str) -> Exit {
+  io.print_error("closed-form: {message}")
+  exit
+}
+
 fn main() -> u8 {
   options = cli.read<Options>("closed-form") catch e { return cli.report(e) }
-  exit = answer(options) catch e { return io.report(Exit.refused.code, "closed-form: {e}") }
+  exit = answer(options) catch e {
+    match e {
+      problem.Refusal(refusal) => complain(
+        if refusal is :undefined(_, _) { :undefined } else { :refused },
+        complaint.text(refusal),
+      )
+      integers.TooLarge(_) => complain(:refused, complaint.too_large)
+    }
+  }
+
   exit.code
 }

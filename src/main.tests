@@ -129,3 +129,44 @@ test "less is ruled out when the term uses the limit" with scenarios {
     )
   })
 }
+
+test "an undefined term is reported, and gets no formula" with scenarios {
+  with_tool(() => {
+    stderr = """
+      closed-form: the term is undefined at k = 5, where it divides by k - 5, which is 0.
+      So the sum has no value for any n >= 3, and no formula is given.
+
+      """
+    expect run_command("'(k^2 - 25)/(k - 5)' --to 2n") == CommandResult { exit_code: 3, stderr }
+    expect run_command("'(k^2 - 25)/(k - 5)' --from 6").exit_code == 0
+    expect run_command("'k*(k - 1)!' --from 0").stderr
+      .contains("at k = 0, where it takes the factorial of k - 1, which is negative")
+  })
+}
+
+fn expect_refused(arguments: Str, message: Str) {
+  outcome = run_command(arguments)
+  expect outcome.exit_code == 2 and outcome.stdout == ""
+  expect outcome.stderr.contains(message)
+}
+
+test "what can't be handled is refused, with no verdict" with scenarios {
+  with_tool(() => {
+    expect_refused(
+      "'k +* 2'",
+      "can't read the term: expected a number, a variable or (\n  k +* 2\n     ^\n",
+    )
+    expect_refused("k^k", "can't handle k^k. If an exponent has a variable")
+    expect_refused("k^k", "This says nothing about whether the sum has a formula.")
+    expect_refused("'1/(2^k + 1)'", "can't handle dividing by 2^k + 1")
+    expect_refused("1/n", "as n is the limit and k is the index")
+    expect_refused("2^k^2", "can't handle the exponent k^2")
+    expect_refused("'(n - k)!'", "can't handle the factorial of n - k")
+    expect_refused("x^k", "the term uses both x and k")
+    expect_refused("k --from 1/2", "--from has to be an integer")
+    expect_refused("k --to 100", "--to has to be like n")
+    expect_refused("k^10^10", "too large to compute")
+    expect_refused("'1/k - 1/(k + 10^10)'", "too large to compute")
+    expect_refused("", "TERM")
+  })
+}

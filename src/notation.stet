@@ -118,7 +118,7 @@ fn move_each_factorial(term: Term, start: Integer) -> Term {
   var shortest = term
   for at in 0..term.factorials.size {
     for direction in [1, -1] {
-      while move_factorial(shortest, at, direction, start) is some(moved) {
+      while move_factorial(copy shortest, at, direction, start) is some(moved) {
         if total_degree(moved.coefficient) >= total_degree(shortest.coefficient) { break }
         shortest = moved
       }

@@ -19,4 +19,6 @@ expect() {
 expect 0 '(n + 1)! - 1' 'k*k!'
 expect 0 'n*(n + 1)/2' 'n - i' --from 0 --to 'n - 1'
 expect 1 'Ruled out:' '1/k'
+expect 2 "can't handle" 'k^k'
+expect 3 'undefined at k = 5' '(k - 5)/(k - 5)'
 expect 0 'usage' --help
