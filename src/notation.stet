@@ -98,6 +98,8 @@ fn write_term(untidy: Term, extra_factor: Expression?, scope: Scope) -> Expressi
 // Moves the factorials' arguments up or down to shorten the coefficient. So k!/k becomes (k - 1)!,
 // but k/k! stays as it is if k can be 0.
 fn absorb_into_factorials(term: Term, start: Integer) -> Term {
+  if term.factorials.size < 2 { return move_each_factorial(term, start) }
+
   // Moving one at a time can get stuck, as in (2k + 2)!/(k + 1)!^2, so all are first moved
   // together.
   candidates =
