@@ -23,18 +23,7 @@ pub proof fn values_combine(total: [Integer], a: [Integer], factor: Int, b: [Int
   claim value_at(total, x) == factor * value_at(a, x) + value_at(b, x)
   decreases total.size + a.size + b.size
 
-  if total.size + a.size + b.size > 0 {
-    prove coefficient_at(total, 0) == factor * coefficient_at(a, 0) + coefficient_at(b, 0)
-    prove every degree in 0..max(total.size, max(a.size, b.size)) - 1 {
-      coefficient_at(rest(total), degree)
-        == factor * coefficient_at(rest(a), degree) + coefficient_at(rest(b), degree)
-    } by {
-      prove coefficient_at(total, degree + 1)
-        == factor * coefficient_at(a, degree + 1) + coefficient_at(b, degree + 1)
-    }
-
-    values_combine(rest(total), rest(a), factor, rest(b), x)
-  }
+  if total.size + a.size + b.size > 0 { values_combine(rest(total), rest(a), factor, rest(b), x) }
 }
 
 spec fn rest(coefficients: [Integer]) -> [Integer] {
@@ -53,11 +42,7 @@ pub proof fn one_more_coefficient(coefficients: [Integer], degree: Int, x: Int) 
   claim value_at(coefficients[..degree + 1], x)
     == value_at(coefficients[..degree], x) + coefficients[degree].value() * power(x, degree)
 
-  if degree > 0 {
-    one_more_coefficient(coefficients[1..], degree - 1, x)
-    prove coefficients[..degree + 1][1..] == coefficients[1..][..degree]
-    prove coefficients[..degree][1..] == coefficients[1..][..degree - 1]
-  }
+  if degree > 0 { one_more_coefficient(coefficients[1..], degree - 1, x) }
 }
 
 pub proof fn one_changed_coefficient(before: [Integer], after: [Integer], degree: Int, x: Int) {
@@ -68,7 +53,5 @@ pub proof fn one_changed_coefficient(before: [Integer], after: [Integer], degree
 
   if degree > 0 {
     one_changed_coefficient(before[1..], after[1..], degree - 1, x)
-  } else {
-    prove after[1..] == before[1..]
   }
 }

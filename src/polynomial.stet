@@ -13,8 +13,6 @@ pub fn Polynomial.new(take coefficients: List<Integer>) -> Polynomial {
   claim every x: Int { result.value(x) == value_at(old coefficients, x) }
 
   while coefficients.last() is some(top) and top.is_zero() {
-    invariant every x: Int { value_at(coefficients, x) == value_at(old coefficients, x) }
-
     spec before = coefficients
     _ = coefficients.pop()
     prove every x: Int { value_at(coefficients, x) == value_at(before, x) } by {
@@ -63,11 +61,7 @@ pub fn Polynomial.at(self, x: Integer) -> Integer {
   claim result.value() == @value(x.value())
 
   var total = integer(0)
-  for power, coefficient in reverse @coefficients {
-    invariant total.value() == value_at(@coefficients[power..], x.value())
-
-    total = total.mul(x).add(coefficient)
-  }
+  for coefficient in reverse @coefficients { total = total.mul(x).add(coefficient) }
 
   total
 }
@@ -108,11 +102,6 @@ pub fn Polynomial.mul(self, other: Polynomial) -> Polynomial {
 
   var product = zeros(@coefficients.size + other.coefficients.size)
   for power, coefficient in @coefficients {
-    invariant product.size == @coefficients.size + other.coefficients.size
-    invariant every x: Int {
-      value_at(product, x) == value_at(@coefficients[..power], x) * other.value(x)
-    }
-
     if not coefficient.is_zero() {
       add_multiple(edit product, other.coefficients, coefficient, power)
     }
@@ -144,13 +133,6 @@ fn add_multiple(edit total: List<Integer>, addend: [Integer], factor: Integer, s
   }
 
   for power, coefficient in addend {
-    invariant total.size == (old total).size
-    invariant every x: Int {
-      value_at(total, x)
-        == value_at(old total, x)
-          + factor.value() * big.power(x, shift) * value_at(addend[..power], x)
-    }
-
     spec before = total
     total[shift + power] = total[shift + power].add(coefficient.mul(factor))
     prove every x: Int {
