@@ -1,10 +1,32 @@
 # Notes
 
+## Open questions about the spec
+- May the term use the sum's length, as nested loops do in `n - k`? It may, in polynomials and
+  exponents. `(n - k)!` and `1/(n - k)` are refused, since those need more than Gosper's algorithm.
+- May the term have other unknowns, as in `x^k`? It may not, since the answer would need cases such
+  as x = 1.
+- What is "the range", when its length is a variable? It's every index from the first on. So
+  `1/(k - 1000)` is reported as undefined, even though short sums of it have a value.
+
 ## Rules that must always hold
 1. A formula that's printed equals my sum, for every length that it says it covers.
 2. No formula is printed until it has been checked as an exact identity, and every equation in its
    proof is true.
-3. If my term, as I typed it, is undefined anywhere in the range, I'm told where and get no formula,
-   even if the trouble would cancel.
+3. If my term, as I typed it, is undefined anywhere in the range, I get no formula, even if the
+   trouble would cancel. I'm told where, or else which part of the term can't be handled.
 4. I'm told that there's no formula only if none of that kind exists, and I'm told which kind.
 5. A term that the command can't handle is refused. It's never misread, and never gets a verdict.
+
+## Other rules that a user would notice
+- A formula covers the empty sum too, unless that has a negative length.
+- If the term uses the length, a verdict only rules out a formula that telescopes, and says so.
+- A term that uses only the length, such as `n^2`, is a constant, and the report points that out.
+- The factorial of a negative number is undefined, even in a divisor. `0^0` is 1.
+- Of several undefined points, the earliest that was found is reported. Nothing is looked for in an
+  operation on a part that's refused, that divides by a plain 0 or that has a negative factorial.
+- `1/2k`, `3^2k` and `k!!` are refused, since people read them in different ways. `2k!` is `2*(k!)`,
+  `-k^2` is `-(k^2)`, and `**` means `^`.
+- Decimals are exact, and a constant such as 100! is printed as its digits.
+- Formulas and verdicts go to standard output. Refusals and undefined terms go to standard error.
+- An exponent, a factorial or a gap between factors that would have to be worked out is refused
+  above a billion. So is an expression that's nested more than 500 deep.
