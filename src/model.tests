@@ -23,11 +23,11 @@ pub fn Exact.times(self, other: Exact) -> Exact {
   Exact { top: @top.mul(other.top), bottom: @bottom.mul(other.bottom) }
 }
 
-fn Exact.flipped(self) -> Exact? {
+pub fn Exact.flipped(self) -> Exact? {
   if @top.is_zero() { none } else { Exact { top: @bottom, bottom: @top } }
 }
 
-fn Exact.whole(self) -> Int? {
+pub fn Exact.whole(self) -> Int? {
   division = try @top.div_rem_truncated(@bottom)
   if division.remainder.is_zero() { division.quotient.to_int() } else { none }
 }
@@ -55,13 +55,13 @@ pub fn value(expression: Expression, k: Int, n: Int) -> Exact? {
   }
 }
 
-fn power(base: Exact, exponent: Int) -> Exact? {
+pub fn power(base: Exact, exponent: Int) -> Exact? {
   var total = exact(1)
   for _ in 0..exponent.abs() { total = total.times(base) }
   if exponent < 0 { total.flipped() } else { total }
 }
 
-fn factorial(n: Int) -> Exact? {
+pub fn factorial(n: Int) -> Exact? {
   if n < 0 { return none }
   var total = exact(1)
   for factor in 1..=n { total = total.times(exact(factor)) }

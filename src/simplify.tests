@@ -1,4 +1,5 @@
 import ./model { Exact, Piece, Small }
+import ./nested { Depth, Tree }
 import ./parser
 
 fn from(start: Int, text: Str) -> Combination {
@@ -89,4 +90,73 @@ test "agrees with a calculator" (left: List<Piece>, right: List<Piece>, start: S
   for k in points {
     expect model.value(written, k, 2) is some(expected) and simplified.value(k, 2).equals(expected)
   }
+}
+
+type Start = Int where -3 <= it <= 6
+
+// Returns true if the term was accepted. It may not be refused.
+fn expect_agreement(tree: Tree, start: Int, finds_the_earliest: Bool) -> Bool {
+  simplified = from(start, tree.typed()) catch Undefined(found) {
+    at = found.at.to_int() else panic("the point is small")
+    expect at >= start and tree.value(at, 2) is none
+    expect model.value(found.part, at, 2) is some(part) and match found.cause {
+      :zero_divisor => part.top.is_zero()
+      :negative_factorial => part.whole() is some(argument) and argument < 0
+    }
+
+    if finds_the_earliest {
+      for k in start..at { expect tree.value(k, 2) is not none }
+    }
+
+    return false
+  }
+
+  for k in start..start + 10 {
+    n = k % 4 - 1
+    expect tree.value(k, n) is some(expected) and simplified.value(k, n).equals(expected)
+  }
+
+  true
+}
+
+// A falling factorial such as (5 - k)! hides the operations on it, as NOTES.md says.
+test "nested terms agree with a calculator" (
+  seed: Int,
+  depth: Depth,
+  start: Start,
+  may_fall: Bool,
+) {
+  tree = nested.draw(seed, depth, may_fall)
+  _ = expect_agreement(tree, start, finds_the_earliest: not may_fall)
+}
+
+test "many deep terms are accepted, and many are undefined" {
+  var accepted = 0
+  for seed in 0..200 {
+    if expect_agreement(nested.draw(seed, 3), seed % 6, finds_the_earliest: true) { accepted += 1 }
+  }
+
+  expect 50 <= accepted <= 150
+}
+
+// Each of these is 1 wherever X is defined and isn't 0.
+const ones: List<Text> = [
+  "1 + 0*X",
+  "X + 1 - X",
+  "X^0",
+  "X/X",
+  "X*X^-1",
+  "1/(1/X)/X",
+  "2^(k + 0*X)/2^k",
+  "k^(X^0)/k",
+  "(1 + 0*X)^k",
+  "(k + X - X)!/k!",
+]
+
+test "trouble isn't lost inside any two operations" {
+  one = each(ones).replace("X", "({each(ones)})")
+  expect are_equal(one.replace("X", "(k + 5)"), "1")
+  expect trouble(1, one.replace("X", "(1/(k - 5))")) == "zero_divisor k - 5 at 5"
+  expect trouble(1, one.replace("X", "(1/(4 - k)!)")) == "negative_factorial 4 - k at 5"
+  expect trouble(1, one.replace("X", "(k^k)")) == "base k^k"
 }

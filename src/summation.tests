@@ -1,4 +1,5 @@
-import ./model { Piece, Small }
+import ./model { Exact, Piece, Small }
+import ./nested
 import ./parser
 
 fn formula(term: Str, from: Str = "1", to: Str = "n") -> Text? {
@@ -48,7 +49,7 @@ test "famous sums that have no formula" {
 }
 
 // Adds the terms up one by one, at the first few lengths that the formula covers.
-fn expect_true_sum(sum: Problem, found: Proof) {
+fn expect_sum_of(sum: Problem, found: Proof, term: fn(Int, Int) -> Exact?) {
   range = sum.range
   start = range.start.to_int() else panic("the start is small")
   shortest = range.formula_scope().start.to_int() else panic("the length is small")
@@ -56,11 +57,15 @@ fn expect_true_sum(sum: Problem, found: Proof) {
   for n in shortest..shortest + 4 {
     var total = model.exact(0)
     for k in start..=range.slope * n + offset {
-      total = total.plus(model.value(sum.written, k, n) else panic("the term is defined"))
+      total = total.plus(term(k, n) else panic("the term is defined"))
     }
 
     expect model.value(parser.parse(found.formula), n, n) is some(value) and value.equals(total)
   }
+}
+
+fn expect_true_sum(sum: Problem, found: Proof) {
+  expect_sum_of(sum, found, (k, n) => model.value(sum.written, k, n))
 }
 
 table End | text: Str {
@@ -84,4 +89,19 @@ test "any formula is the true sum" (left: List<Piece>, right: List<Piece>, start
   term = "{model.product_text(left)} - n*{model.product_text(right.first_items(1))}/2^n"
   sum = problem.read(term, "{start}", end.text) catch problem.Refusal.undefined(_, _) { return }
   if solve(sum) is :formula(found) { expect_true_sum(sum, found) }
+}
+
+test "a planted formula is found in a nested term" (seed: Int, start: Small, end: End) {
+  (tree, first) = (nested.draw(seed, 2), start + 3)
+  term = "{tree.typed("(k + 1)")} - ({tree.typed()})"
+  sum = problem.read(term, "{first}", end.text) catch problem.Refusal.undefined(found, _) {
+    at = found.at.to_int() else panic("the point is small")
+    expect tree.value(at, 0) is none or tree.value(at + 1, 0) is none
+    return
+  }
+
+  :formula(found) = solve(sum) else panic("{term} telescopes")
+  expect_sum_of(sum, found, (k, n) => {
+    (try tree.value(k + 1, n)).plus((try tree.value(k, n)).times(model.exact(-1)))
+  })
 }
