@@ -63,6 +63,11 @@ pub fn Expression.with_value(self, name: Str, value: Expression) -> Expression {
   }
 }
 
+// Puts `name + distance` wherever `name` appears.
+pub fn Expression.shifted(self, name: Str, distance: Int) -> Expression {
+  @with_value(name, :sum([:name(name), of_int(distance)]))
+}
+
 pub Expression is Shown {
   fn text(self) -> Text {
     match self {

@@ -71,6 +71,13 @@ test "the term may use the limit, and the range may be chosen" with scenarios {
   })
 }
 
+test "each part of a mixed term has its own ratio" with scenarios {
+  with_tool(() => {
+    expect run_command("2^k+k*k!").stdout
+      .contains("\n    2^k has the ratio 2\n    k*k! has the ratio (k + 1)^2/k\n")
+  })
+}
+
 test "odd terms still get a sensible report" with scenarios {
   with_tool(() => {
     expect run_command("-k --from -2").stdout.contains("\n  -(n - 2)*(n + 3)/2\n")

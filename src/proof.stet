@@ -5,11 +5,13 @@ import ./integers { integer }
 import ./notation
 import ./parser
 import ./problem { Problem }
+import ./ratio { Ratio }
 import ./simplify { Scope }
 
 // These are the very texts that get printed, so the check also covers how they were written out.
 pub data Proof {
   formula: Text,            // the sum, in terms of the length
+  ratios: List<Ratio>,      // one for each of the term's parts
   partial_sum: Text,        // S(k), the sum up to k
   base: Text,               // S just before the start, which is 0
   differences: List<Text>,  // S(k) - S(k - 1), step by step down to the term
@@ -32,6 +34,7 @@ pub fn write(problem: Problem, partial_sum: Combination) -> Proof {
   )
   Proof {
     formula: "{notation.write(total, range.formula_scope())}",
+    ratios: problem.term.terms.map(part => ratio.write(problem, part)),
     partial_sum: "{current}",
     base: "{current.with_value(range.index, expression.of_integer(partial_scope.start))}",
     differences: differences.map(step => "{step}"),
@@ -42,7 +45,7 @@ pub fn write(problem: Problem, partial_sum: Combination) -> Proof {
 // Reads the proof back, and tests each of its equations as an identity over the whole range, with
 // both sides defined. It takes nothing from Gosper's algorithm.
 pub fn holds(problem: Problem, proof: Proof) -> Bool {
-  equations_hold(problem, proof) catch _ { false }
+  ratio.all_hold(problem, proof.ratios) and (equations_hold(problem, proof) catch _ { false })
 }
 
 fn equations_hold(problem: Problem, proof: Proof) -> Bool {
@@ -50,7 +53,7 @@ fn equations_hold(problem: Problem, proof: Proof) -> Bool {
   (scope, index) = (range.term_scope(), range.index)
   partial_sum = parser.parse(proof.partial_sum)
   empty_sum = partial_sum.with_value(index, expression.of_integer(range.partial_scope().start))
-  previous = partial_sum.with_value(index, :sum([:name(index), expression.of_int(-1)]))
+  previous = partial_sum.shifted(index, -1)
   whole_sum = partial_sum.with_value(index, range.end())
   zero = expression.of_int(0)
   are_identical(empty_sum, zero, scope)

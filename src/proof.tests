@@ -9,6 +9,7 @@ fn proof_of_squares() -> Proof { proof_from(squares(), "k^3/3 + k^2/2 + k/6") }
 test "a proof is written out, and passes the check" {
   expect proof_of_squares() == Proof {
     formula: "n*(n + 1)*(2*n + 1)/6",
+    ratios: [Ratio { part: none, value: "(k + 1)^2/k^2" }],
     partial_sum: "k*(k + 1)*(2*k + 1)/6",
     base: "0*(0 + 1)*(2*0 + 1)/6",
     differences: [
@@ -34,6 +35,8 @@ test "a mistake in any one line fails the check" {
   expect not holds(squares(), Proof { ..good, formula: good.formula + error })
   expect not holds(squares(), Proof { ..good, partial_sum: good.partial_sum + error })
   expect not holds(squares(), Proof { ..good, whole_sum: good.whole_sum + error })
+  wrong_ratio = Ratio { part: none, value: good.ratios[0].value + error }
+  expect not holds(squares(), Proof { ..good, ratios: [wrong_ratio] })
   expect not holds(squares(), Proof { ..good, base: good.base + error })
   expect not holds(squares(), Proof { ..good, differences: good.differences + ["k^2" + error] })
 }

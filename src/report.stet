@@ -19,7 +19,7 @@ pub fn formula(problem: Problem, found: Proof) -> Text {
     for every integer {n} >= {problem.range.formula_scope().start}.{constant_term_note(problem)}
 
     Method
-    {indented(ratios(problem))}
+    {indented(ratios(found, k))}
       Gosper's algorithm finds an expression whose successive differences are the terms:
         S({k}) = {found.partial_sum}
 
@@ -43,23 +43,22 @@ fn constant_term_note(problem: Problem) -> Text {
 
 fn indented(text: Str) -> Text { text.lines().map(line => "  {line}").join("\n") }
 
-fn ratios(problem: Problem) -> Text {
-  k = problem.range.index
-  if problem.term.is_zero() {
+fn ratios(found: Proof, k: Str) -> Text {
+  if found.ratios.is_empty() {
     return "Every term is 0, so neighboring terms have no ratio."
   }
 
-  if problem.term.terms is [only] {
+  if found.ratios is [only] {
     return """
       Neighboring terms, where they aren't 0, have the ratio
-        term({k} + 1)/term({k}) = {notation.write_fraction(only.neighbor_ratio(), k)}
+        term({k} + 1)/term({k}) = {only.value}
       """
   }
 
   var text = "The term has parts of different kinds, each with its own ratio of neighbors:"
-  for part in problem.term.terms {
-    written = notation.write(Combination([part]), problem.range.term_scope())
-    text.add("\n  {written} has the ratio {notation.write_fraction(part.neighbor_ratio(), k)}")
+  for each in found.ratios {
+    part = each.part else panic("the check passes only one ratio for the whole term")
+    text.add("\n  {part} has the ratio {each.value}")
   }
 
   text
