@@ -17,19 +17,54 @@ pub fn Equation.degree_bound(self) -> Int {
   if @special_degree() is some(special) { max(usual, special) } else { usual }
 }
 
-// Returns a solution if there is one. Its denominator is a constant.
-pub fn Equation.solve(self) -> Fraction? {
+// A solution's denominator is a constant.
+pub type Outcome = solved(Fraction) | impossible(Refutation)
+
+// `closest` is an X that misses the target by a polynomial of a degree that no left side has. If
+// there is a special degree, `special` is an X that has it, with a left side as low as can be.
+pub data Refutation { closest: Fraction, special: Polynomial = Polynomial.zero() }
+
+pub fn Equation.solve(self) -> Outcome {
   usual = @approach(@target, @target.degree() - @growth())
-  if usual.remainder.is_zero() { return usual.x }
+  if usual.remainder.is_zero() { return :solved(usual.x) }
 
   // Only the special power of k is still free, so a multiple of it has to cancel the remainder.
-  degree = try @special_degree()
+  degree = @special_degree() else return :impossible(Refutation { closest: usual.x })
   power = Polynomial.monomial(degree)
-  special = @approach(@left_side(power), degree - 1)
-  if special.remainder.is_zero() { return none }
-  multiple = usual.remainder.mul(special.remainder.reciprocal())
-  if multiple.to_constant() is none { return none }
-  usual.x.add(Fraction.whole(power).add(special.x.neg()).mul(multiple))
+  lowered = @approach(@left_side(power), degree - 1)
+  special = Fraction.whole(power).add(lowered.x.neg())
+  multiple = multiple_to_cancel(usual.remainder, lowered.remainder)
+  x = usual.x.add(special.scale(multiple))
+  if usual.remainder == lowered.remainder.scale(multiple) { return :solved(x) }
+  :impossible(Refutation { closest: x, special: special.numerator })
+}
+
+// Returns how many times `tool` goes into `remainder`, judging by the highest power in `tool`. Both
+// have constant denominators.
+fn multiple_to_cancel(remainder: Fraction, tool: Fraction) -> Rational {
+  if tool.is_zero() { return Rational.of(0) }
+  Rational(remainder.numerator.coefficient(tool.numerator.degree()), tool.numerator.leading())
+    .mul(Rational(tool.denominator.leading(), remainder.denominator.leading()))
+}
+
+// If an X solved the equation, subtracting `closest` from it would make the miss a left side. So
+// it's enough that no left side has the miss's degree.
+pub fn Equation.is_refuted_by(self, refutation: Refutation) -> Bool {
+  (closest, special) = (refutation.closest, refutation.special)
+  miss = @target.scale(closest.denominator.leading()).sub(@left_side(closest.numerator))
+  if miss.is_zero() or @is_usual_degree(miss.degree()) { return false }
+  degree = (@special_degree() catch _ { return false }) else return true
+
+  // Any other X of the special degree is a multiple of this one, plus an X of a lower degree.
+  lowest = @left_side(special).degree()
+  special.degree() == degree and not @is_usual_degree(lowest) and lowest != miss.degree()
+}
+
+// Says whether this is the left side's degree for an X whose own degree isn't the special one.
+fn Equation.is_usual_degree(self, degree: Int) -> Bool {
+  x_degree = degree - @growth()
+  gap = @behind.coefficient(@growth()).sub(@ahead.coefficient(@growth()))
+  x_degree >= 0 and @ahead.coefficient(@growth() + 1).mul_int(x_degree) != gap
 }
 
 fn Equation.leading_terms_cancel(self) -> Bool {

@@ -1,6 +1,6 @@
 // Gosper's algorithm, as in chapter 5 of "A = B" by Petkovšek, Wilf and Zeilberger.
 import ./common_factor
-import ./equation { Equation }
+import ./equation { Equation, Refutation }
 import ./fraction { Fraction }
 import ./integers
 import ./polynomial { Polynomial }
@@ -14,7 +14,7 @@ pub data Form { a: Polynomial, b: Polynomial, c: Polynomial }
 // solution.
 pub fn Form.equation(self) -> Equation { Equation { ahead: @a, behind: @b.shift(-1), target: @c } }
 
-pub type Outcome = found(Fraction) | impossible(Form)
+pub type Outcome = found(Fraction) | impossible(Form, Refutation)
 
 // The term is `coefficient(k) * H(k)`, where H(k + 1)/H(k) is `step`. Finds the fraction f for
 // which T(k) = f(k) * H(k) has T(k + 1) - T(k) equal to the term, or else the form that rules one
@@ -24,8 +24,10 @@ pub fn antidifference(coefficient: Fraction, step: Fraction) -> Outcome {
 
   form = gosper_form(coefficient, step)
   equation = form.equation()
-  x = equation.solve() else return :impossible(form)
-  :found(x.mul(Fraction(equation.behind, form.c)).mul(coefficient))
+  match equation.solve() {
+    :solved(x) => :found(x.mul(Fraction(equation.behind, form.c)).mul(coefficient))
+    :impossible(refutation) => :impossible(form, refutation)
+  }
 }
 
 fn gosper_form(coefficient: Fraction, step: Fraction) -> Form {

@@ -24,9 +24,9 @@ fn difference(f: Fraction, step: Fraction) -> Fraction {
 // These are k*k!, k*2^k, k!, 1/k and 2^k/k.
 expect antidifference(ratio([0, 1]), ratio([1, 1])) == :found(ratio([1]))
 expect antidifference(ratio([0, 1]), ratio([2])) == :found(ratio([-2, 1]))
-expect antidifference(ratio([1]), ratio([1, 1])) is :impossible(_)
-expect antidifference(ratio([1], [0, 1]), ratio([1])) is :impossible(_)
-expect antidifference(ratio([1], [0, 1]), ratio([2])) is :impossible(_)
+expect antidifference(ratio([1]), ratio([1, 1])) is :impossible(_, _)
+expect antidifference(ratio([1], [0, 1]), ratio([1])) is :impossible(_, _)
+expect antidifference(ratio([1], [0, 1]), ratio([2])) is :impossible(_, _)
 
 test "terms that telescope are never ruled out" (kind: Step, top: [Small; 3], bottom: [Small; 3]) {
   step = ratio(kind.numerator, kind.denominator)

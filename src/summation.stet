@@ -19,7 +19,13 @@ pub fn solve(problem: Problem) -> Answer {
   for part in problem.term.terms {
     match gosper.antidifference(part.coefficient, part.step()) {
       :found(coefficient) => parts.push(Term { ..part, coefficient })
-      :impossible(form) => return :no_formula(Obstacle { part, form })
+      :impossible(form, refutation) => {
+        if not form.equation().is_refuted_by(refutation) {
+          panic("a verdict failed its check, so it wasn't printed")
+        }
+
+        return :no_formula(Obstacle { part, form })
+      }
     }
   }
 

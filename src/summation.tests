@@ -34,6 +34,13 @@ test "sums of fractions" {
   expect formula("k/(k^4 + k^2 + 1)") == "n*(n + 1)/(2*(n^2 + n + 1))"
 }
 
+test "a formula is found however high its special degree is" {
+  gap = each(1, 2, 13, 14, 15, 40)
+  sum = problem.read("(2k)!^2/(16^k*k!^3*(k + {gap})!)", "1", "n")
+  :formula(found) = solve(sum) else panic("this telescopes")
+  expect_true_sum(sum, found)
+}
+
 test "the sums that loops give" {
   expect formula("n - i - 1", from: "0", to: "n - 1") == "n*(n - 1)/2"
   expect formula("j*2^(h - j)", from: "0", to: "h") == "2^(h + 1) - (h + 2)"
