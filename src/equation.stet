@@ -1,4 +1,7 @@
 // Gosper's equation, ahead(k)*X(k + 1) - behind(k)*X(k) = target(k), for an unknown polynomial X.
+part equation_lemmas
+
+import big { Integer }
 import ./fraction { Fraction }
 import ./integers { integer }
 import ./polynomial { Polynomial }
@@ -7,12 +10,40 @@ import ./rational { Rational }
 pub data Equation { ahead: Polynomial, behind: Polynomial, target: Polynomial }
   where not ahead.is_zero() and not behind.is_zero() and not target.is_zero()
 
+pub spec fn Equation.left_side_at(self, x: Polynomial, k: Int) -> Int {
+  @ahead.value(k) * x.value(k + 1) - @behind.value(k) * x.value(k)
+}
+
+// X = x/divisor solves the equation.
+pub spec fn Equation.is_solved_by(self, x: Polynomial, divisor: Int) -> Bool {
+  divisor != 0 and every k: Int { @left_side_at(x, k) == divisor * @target.value(k) }
+}
+
+pub spec fn Equation.has_no_solution(self) -> Bool {
+  every x: Polynomial, divisor: Integer { not @is_solved_by(x, divisor.value()) }
+}
+
 pub fn Equation.left_side(self, x: Polynomial) -> Polynomial {
+  claim every k: Int { result.value(k) == @left_side_at(x, k) }
+  claim if not x.is_zero() and @pivot(x.degree()) != 0 {
+    result.degree() == x.degree() + @growth()
+  } by {
+    degree_of_left_side(self, x, result)
+  }
+
   @ahead.mul(x.shift(1)).sub(@behind.mul(x))
 }
 
 // No solution has a higher degree than this. It's negative if no degree will do.
 pub fn Equation.degree_bound(self) -> Int {
+  claim if succeeds {
+    every x: Polynomial {
+      if not x.is_zero() and x.degree() > result and @left_side(x) returns side {
+        side.degree() > @target.degree()
+      }
+    }
+  }
+
   usual = @target.degree() - @growth()
   if @special_degree() is some(special) { max(usual, special) } else { usual }
 }
@@ -50,21 +81,29 @@ fn multiple_to_cancel(remainder: Fraction, tool: Fraction) -> Rational {
 // If an X solved the equation, subtracting `closest` from it would make the miss a left side. So
 // it's enough that no left side has the miss's degree.
 pub fn Equation.is_refuted_by(self, refutation: Refutation) -> Bool {
+  claim if result { @has_no_solution() }
+
   (closest, special) = (refutation.closest, refutation.special)
   miss = @target.scale(closest.denominator.leading()).sub(@left_side(closest.numerator))
   if miss.is_zero() or @is_usual_degree(miss.degree()) { return false }
-  degree = (@special_degree() catch _ { return false }) else return true
+  special_degree = @special_degree() catch _ { return false }
 
   // Any other X of the special degree is a multiple of this one, plus an X of a lower degree.
-  lowest = @left_side(special).degree()
-  special.degree() == degree and not @is_usual_degree(lowest) and lowest != miss.degree()
+  lowest = @left_side(special)
+  if special.degree() != (special_degree else -1) { return false }
+  if @is_usual_degree(lowest.degree()) or lowest.degree() == miss.degree() { return false }
+
+  proof nothing_solves(self, closest, miss, special, lowest)
+  true
 }
 
 // Says whether this is the left side's degree for an X whose own degree isn't the special one.
 fn Equation.is_usual_degree(self, degree: Int) -> Bool {
+  claim result == @is_usual(degree)
+
   x_degree = degree - @growth()
   gap = @behind.coefficient(@growth()).sub(@ahead.coefficient(@growth()))
-  x_degree >= 0 and @ahead.coefficient(@growth() + 1).mul_int(x_degree) != gap
+  x_degree >= 0 and not @ahead.coefficient(@growth() + 1).mul_int(x_degree).sub(gap).is_zero()
 }
 
 fn Equation.leading_terms_cancel(self) -> Bool {
@@ -78,9 +117,20 @@ fn Equation.growth(self) -> Int {
 
 // The one degree of X, if any, at which the left side's next highest terms cancel too.
 fn Equation.special_degree(self) -> Size? {
+  claim if succeeds {
+    every degree: Int {
+      if degree >= 0 { (@pivot(degree) == 0) == (result == degree) }
+    }
+  }
+
+  proof Integer.equals_by_value(@ahead.leading(), @behind.leading())
   if not @leading_terms_cancel() { return none }
   gap = @behind.coefficient(@growth()).sub(@ahead.coefficient(@growth()))
+  prove @ahead.leading().value() != 0
+  prove every d: Int { @pivot(d) == d * @ahead.leading().value() - gap.value() }
   degree = try integers.exact_quotient(gap, @ahead.leading())
+  proof integers.sign_by_value(degree)
+  prove every d: Int { (@pivot(d) == 0) == (d == degree.value()) }
   if degree.negative { none } else { integers.to_count(degree) }
 }
 

@@ -16,11 +16,26 @@ pub fn to_count(n: Integer) -> Count {
 
 pub fn is_less(a: Integer, b: Integer) -> Bool { a.compare(b) < 0 }
 
+pub proof fn sign_by_value(n: Integer) {
+  claim n.negative == (n.value() < 0)
+
+  prove n.magnitude.is_zero() == (n.magnitude.value() == 0)
+
+  Integer.equals_by_value(n, Integer { negative: false, magnitude: n.magnitude })
+}
+
 // The result is never negative.
 pub fn gcd(a: Integer, b: Integer) -> Integer { a.magnitude.gcd(b.magnitude).to_integer() }
 
 // Returns none unless `divisor` goes into `dividend` a whole number of times.
 pub fn exact_quotient(dividend: Integer, divisor: Integer) -> Integer? {
+  claim every times: Int {
+    if divisor.value() != 0 {
+      (times * divisor.value() == dividend.value())
+        == (result is some(found) and found.value() == times)
+    }
+  }
+
   division = try dividend.div_rem_truncated(divisor)
   if division.remainder.is_zero() { division.quotient } else { none }
 }
