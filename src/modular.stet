@@ -67,6 +67,15 @@ pub fn evaluate(coefficients: [Int], x: Int, prime: Prime) -> Int {
   value
 }
 
+// Turns the `residues` of p(x) into those of p(x + 1).
+pub fn shift_by_one(edit coefficients: [Int], prime: Prime) {
+  for lowest in 0..coefficients.size {
+    for power in reverse lowest + 1..coefficients.size {
+      coefficients[power - 1] = (coefficients[power - 1] + coefficients[power]) % prime
+    }
+  }
+}
+
 // Euclid's algorithm on two lists of `residues`. The result has the leading coefficient `leading`.
 pub fn gcd(take a: List<Int>, take b: List<Int>, leading: Int, prime: Prime) -> List<Int> {
   require not a.is_empty()

@@ -1,6 +1,8 @@
 // Finds how far one polynomial has to be shifted to share a factor with another.
 import big { Integer }
+import ./common_factor
 import ./integers { integer }
+import ./modular
 import ./polynomial { Polynomial }
 import ./roots
 
@@ -28,6 +30,46 @@ pub fn overlapping(a: Polynomial, b: Polynomial) -> List<Integer> {
   var shifts = distances.keys().filter(distance => not distance.negative)
   shifts.sort_with(integers.is_less)
   shifts
+}
+
+// Trying each shift up to twice this takes a few milliseconds.
+const farthest_tried_root = 2048
+
+// Says whether `overlapping` has nothing to return. To be a second opinion, it tries every shift
+// that the roots' sizes allow, unless there are too many.
+pub fn are_apart(whole_a: Polynomial, whole_b: Polynomial) -> Bool {
+  require not whole_a.is_zero(), not whole_b.is_zero()
+
+  if whole_a.is_constant() or whole_b.is_constant() { return true }
+  (a, b) = (roots.without_repeats(whole_a), roots.without_repeats(whole_b))
+  (some(a_radius), some(b_radius)) = (radius(a), radius(b)) else return overlapping(a, b).is_empty()
+
+  // A common factor still shows modulo this prime, which rules out most shifts cheaply.
+  var prime = modular.next_prime(1 << 20)
+  while modular.residue(a.leading(), prime) == 0 { prime = modular.next_prime(prime) }
+  a_residues = modular.residues(a, prime)
+  var shifted = modular.residues(b, prime)
+  for shift in 0..a_radius + b_radius {
+    is_suspect = modular.gcd(copy a_residues, copy shifted, 1, prime).size > 1
+    if is_suspect and not common_factor.gcd(a, b.shift(shift)).is_constant() { return false }
+    modular.shift_by_one(edit shifted, prime)
+  }
+
+  true
+}
+
+// Returns a number that every root's size is below, because from there on the highest term
+// outweighs all the others. Returns none if that's too far.
+fn radius(polynomial: Polynomial) -> Int? {
+  lower_terms = Polynomial(polynomial.coefficients[..polynomial.degree()].map(each => each.abs()))
+  var size = 1
+  while size <= farthest_tried_root {
+    highest_term = polynomial.leading().abs().mul(integer(size).pow(polynomial.degree()))
+    if integers.is_less(lower_terms.at(integer(size)), highest_term) { return size }
+    size *= 2
+  }
+
+  none
 }
 
 fn without_factors(polynomial: Polynomial, factors: [Polynomial]) -> Polynomial {

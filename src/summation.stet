@@ -4,6 +4,7 @@ import ./hypergeometric { Combination, Term }
 import ./integers { integer }
 import ./problem { Problem }
 import ./proof { Proof }
+import ./shifts
 
 // A part of the term that doesn't telescope, and the form that shows it.
 pub data Obstacle { part: Term, form: gosper.Form }
@@ -20,7 +21,7 @@ pub fn solve(problem: Problem) -> Answer {
     match gosper.antidifference(part.coefficient, part.step()) {
       :found(coefficient) => parts.push(Term { ..part, coefficient })
       :impossible(form, refutation) => {
-        if not form.equation().is_refuted_by(refutation) {
+        if not shifts.are_apart(form.a, form.b) or not form.equation().is_refuted_by(refutation) {
           panic("a verdict failed its check, so it wasn't printed")
         }
 
