@@ -1,4 +1,5 @@
 // Gosper's algorithm, as in chapter 5 of "A = B" by Petkovšek, Wilf and Zeilberger.
+import big { Integer }
 import ./common_factor
 import ./equation { Equation, Refutation }
 import ./fraction { Fraction }
@@ -10,9 +11,22 @@ import ./shifts
 // no common root for any integer h >= 0.
 pub data Form { a: Polynomial, b: Polynomial, c: Polynomial }
 
+// No X = x/divisor, of any degree, solves a(k)*X(k + 1) - b(k - 1)*X(k) = c(k).
+pub spec fn Form.has_no_solution(self) -> Bool {
+  every x: Polynomial, divisor: Integer {
+    divisor.value() == 0 or any k: Int {
+      @a.value(k) * x.value(k + 1) - @b.value(k - 1) * x.value(k) != divisor.value() * @c.value(k)
+    }
+  }
+}
+
 // By Gosper's theorem, the terms are the differences of a hypergeometric term just when this has a
 // solution.
-pub fn Form.equation(self) -> Equation { Equation { ahead: @a, behind: @b.shift(-1), target: @c } }
+pub fn Form.equation(self) -> Equation {
+  claim if result.has_no_solution() { @has_no_solution() }
+
+  Equation { ahead: @a, behind: @b.shift(-1), target: @c }
+}
 
 pub type Outcome = found(Fraction) | impossible(Form, Refutation)
 

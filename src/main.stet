@@ -36,8 +36,8 @@ fn answer(options: Options) -> Exit {
       Console.print(report.formula(sum, found))
       :formula
     }
-    :no_formula(obstacle) => {
-      Console.print(report.no_formula(sum, obstacle))
+    :no_formula(verdict) => {
+      Console.print(report.no_formula(sum, verdict))
       :no_formula
     }
   }

@@ -128,7 +128,7 @@ test "each kind of verdict has its own reason" with scenarios {
 
 test "less is ruled out when the term uses the limit" with scenarios {
   with_tool(() => {
-    verdict = run_command("n/k")
+    verdict = run_command(each("n/k", "'2^(n - k)/k'"))
     expect verdict.exit_code == 1
     expect verdict.stdout.contains("has no telescoping hypergeometric formula")
     expect verdict.stdout.contains(

@@ -2,7 +2,7 @@
 import big { Integer }
 import scan
 import ./expression { Expression }
-import ./hypergeometric { Combination }
+import ./hypergeometric { Combination, Weight }
 import ./integers { Count, integer }
 import ./notation
 import ./parser
@@ -41,6 +41,10 @@ pub type Problem {
   pub readonly written: Expression,
   pub readonly term: Combination,
   pub readonly range: Range,
+}
+
+pub fn Problem.depends_on_length(self) -> Bool {
+  @term.terms.any(part => part.weight != Weight.one())
 }
 
 pub type Refusal =

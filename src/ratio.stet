@@ -30,6 +30,7 @@ pub fn holds(problem: Problem, ratio: Ratio) -> Bool {
 // The next term comes from putting k + 1 in the text, so this takes nothing from `Term.step`.
 fn checked_part(problem: Problem, ratio: Ratio) -> Term? {
   (index, scope) = (problem.range.index, problem.range.term_scope())
+  if (ratio.part is none) != (problem.term.terms.size == 1) { return none }
   written = if ratio.part is some(text) { parser.parse(text) } else { problem.written }
   part = simplify.simplify(written, scope)
   [only] = part.terms else return none

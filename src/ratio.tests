@@ -29,7 +29,10 @@ test "a part has to be all of one kind that the term has" {
   sum = sum_of("2^k + k*k!")
   expect not holds(sum, Ratio { ..power, part: each("2*2^k", "n*2^k", "0", "2^k + k*k!") })
   expect not holds(sum, Ratio { ..power, part: none })
-  expect not holds(sum_of("1/k - 1/(k + 1)"), Ratio { part: "1/k", value: "k/(k + 1)" })
+
+  harmonic = Ratio { part: "1/k", value: "k/(k + 1)" }
+  expect holds(sum_of("2^k + 1/k"), harmonic)
+  expect not holds(sum_of(each("2^k + 1/k - 1/(k + 1)", "1/k")), harmonic)
 }
 
 test "no part may be left out or listed twice" {

@@ -1,11 +1,7 @@
-// Words each answer for the user.
-import ./equation { Equation }
-import ./hypergeometric { Combination, Weight }
-import ./notation
-import ./polynomial { Polynomial }
+// Words each answer for the user. The algebra in it has all been written out and checked already.
 import ./problem { Problem }
 import ./proof { Proof }
-import ./summation { Obstacle }
+import ./verdict { Kind, Verdict }
 
 pub fn formula(problem: Problem, found: Proof) -> Text {
   proved require proof.holds(problem, found)
@@ -67,7 +63,7 @@ fn ratios(found: Proof, k: Str) -> Text {
 fn induction(problem: Problem, found: Proof) -> Text {
   range = problem.range
   (k, before) = (range.index, range.partial_scope().start)
-  fixed = if depends_on_length(problem) { ", with {range.length} held fixed" } else { "" }
+  fixed = if problem.depends_on_length() { ", with {range.length} held fixed" } else { "" }
   """
     Proof by induction that S({k}) is the sum up to {k}, for every {k} >= {before}{fixed}
       Base. The sum up to {before} is empty, and
@@ -87,26 +83,21 @@ fn chain(left: Str, steps: [Text]) -> Text {
   "    {left} = " + distinct_steps.join("\n    {" ".repeat(left.size)} = ")
 }
 
-fn depends_on_length(problem: Problem) -> Bool {
-  problem.term.terms.any(part => part.weight != Weight.one())
-}
-
-pub fn no_formula(problem: Problem, obstacle: Obstacle) -> Text {
-  claim if succeeds { result.contains(ruled_out(problem)) }
+pub fn no_formula(problem: Problem, found: Verdict) -> Text {
+  proved require verdict.holds(problem, found)
+  claim result.contains(ruled_out(problem, found.kind))
 
   """
-    {ruled_out(problem)}
+    {ruled_out(problem, found.kind)}
 
     Why
-    {indented(reason(problem, obstacle))}
+    {indented(reason(found, problem.range.index))}
     """
 }
 
-// When the limit is also in the term, a sum can have a formula without telescoping, as the binomial
-// theorem shows. So less is ruled out.
-fn ruled_out(problem: Problem) -> Text {
+fn ruled_out(problem: Problem, kind: Kind) -> Text {
   (k, n) = (problem.range.index, problem.range.length)
-  if depends_on_length(problem) {
+  if kind is :telescoping {
     return """
       The {title(problem)} has no telescoping hypergeometric formula.
 
@@ -128,51 +119,44 @@ fn ruled_out(problem: Problem) -> Text {
     """
 }
 
-fn reason(problem: Problem, obstacle: Obstacle) -> Text {
-  k = problem.range.index
-  form = obstacle.form
-  subject = if problem.term.terms.size == 1 {
-    "Neighboring terms have the ratio"
-  } else {
+fn reason(found: Verdict, k: Str) -> Text {
+  subject = if found.ratio.part is some(part) {
     """
       The term has parts of different kinds, which can't cancel each other, so each has to telescope.
-      One part is {notation.write(Combination([obstacle.part]), problem.range.term_scope())}, and its neighbors have the ratio
+      One part is {part}, and its neighbors have the ratio
       """
+  } else {
+    "Neighboring terms have the ratio"
   }
 
   """
     {subject}
-      {notation.write_fraction(obstacle.part.neighbor_ratio(), k)} = A({k})/B({k}) * C({k} + 1)/C({k})
+      {found.ratio.value} = A({k})/B({k}) * C({k} + 1)/C({k})
     with
-      A({k}) = {notation.write_polynomial(form.a, k)}
-      B({k}) = {notation.write_polynomial(form.b, k)}
-      C({k}) = {notation.write_polynomial(form.c, k)}
+      A({k}) = {found.a}
+      B({k}) = {found.b}
+      C({k}) = {found.c}
     No root of B is 0, 1, 2, ... more than a root of A. So by Gosper's theorem, such a formula
     exists only if some polynomial X solves
       A({k})*X({k} + 1) - B({k} - 1)*X({k}) = C({k})
-    {contradiction(form.equation(), k)}
+    {contradiction(found, k)}
     """
 }
 
-// Above this degree, the equations are too many to be worth reading.
-const highest_listed_degree = 4
-
-fn contradiction(equation: Equation, k: Str) -> Text {
-  bound = equation.degree_bound()
+fn contradiction(found: Verdict, k: Str) -> Text {
+  bound = found.degree_bound
   if bound < 0 {
     return "But unless X is 0, the left side has a higher degree than the right."
   }
 
   opening = "Comparing the highest powers of {k} shows that X has degree at most {bound}."
-  if bound > highest_listed_degree {
+  if found.trials.is_empty() {
     return "{opening}\nMatching the coefficients then gives linear equations that contradict each other."
   }
 
   var text = opening
-  for degree in 0..=bound {
-    x = Polynomial.monomial(degree)
-    left_side = notation.write_polynomial(equation.left_side(x), k)
-    text.add("\n  X({k}) = {notation.write_polynomial(x, k)} makes the left side {left_side}")
+  for trial in found.trials {
+    text.add("\n  X({k}) = {trial.x} makes the left side {trial.left_side}")
   }
 
   text + "\nNo sum of constant multiples of these is C({k}), so there is no such X."

@@ -4,28 +4,27 @@ import ./hypergeometric { Combination, Term }
 import ./integers { integer }
 import ./problem { Problem }
 import ./proof { Proof }
-import ./shifts
+import ./verdict { Verdict }
 
-// A part of the term that doesn't telescope, and the form that shows it.
-pub data Obstacle { part: Term, form: gosper.Form }
-
-pub type Answer = formula(Proof) | no_formula(Obstacle)
+pub type Answer = formula(Proof) | no_formula(Verdict)
 
 // Taking differences keeps dissimilar terms dissimilar, and those can't cancel. So the whole term
 // telescopes just when each of its parts does.
 pub fn solve(problem: Problem) -> Answer {
   claim if succeeds and result is :formula(found) { proof.holds(problem, found) }
+  claim if succeeds and result is :no_formula(found) { verdict.holds(problem, found) }
 
   var parts = List<Term>()
   for part in problem.term.terms {
     match gosper.antidifference(part.coefficient, part.step()) {
       :found(coefficient) => parts.push(Term { ..part, coefficient })
       :impossible(form, refutation) => {
-        if not shifts.are_apart(form.a, form.b) or not form.equation().is_refuted_by(refutation) {
+        ruling = verdict.write(problem, part, form, refutation)
+        if not verdict.holds(problem, ruling) {
           panic("a verdict failed its check, so it wasn't printed")
         }
 
-        return :no_formula(Obstacle { part, form })
+        return :no_formula(ruling)
       }
     }
   }
