@@ -26,6 +26,14 @@ table Exit   | code: u8 {
 }
 
 fn answer(options: Options) -> Exit {
+  // A term that's refused or undefined gets neither a formula nor a verdict.
+  claim if fails { Console.print never called }
+
+  // All that's printed is a report, which has to have passed its check.
+  claim before Console.print(text) {
+    report.formula returned text or report.no_formula returned text
+  }
+
   sum = problem.read(
     options.term.text(),
     options.from?.text() else "1",

@@ -6,6 +6,9 @@ import ./verdict { Kind, Verdict }
 pub fn formula(problem: Problem, found: Proof) -> Text {
   proved require proof.holds(problem, found)
 
+  // The answer that's given is the formula that was checked.
+  claim result.contains(" is\n\n  {found.formula}\n\nfor every integer ")
+
   (k, n) = (problem.range.index, problem.range.length)
   """
     The {title(problem)} is
@@ -85,7 +88,23 @@ fn chain(left: Str, steps: [Text]) -> Text {
 
 pub fn no_formula(problem: Problem, found: Verdict) -> Text {
   proved require verdict.holds(problem, found)
+
+  // The report names the kind that was checked, and says what formulas are of that kind.
+  claim if found.kind is :hypergeometric {
+    result.contains(
+      " has no hypergeometric formula.\n\nRuled out: any formula that holds for all large "
+    )
+  }
+
+  claim if found.kind is :telescoping {
+    result.contains(
+      " has no telescoping hypergeometric formula.\n\nRuled out: any formula for the sum up to "
+    )
+  }
+
   claim result.contains(ruled_out(problem, found.kind))
+  claim result.contains("a product or quotient of polynomials, powers such as 2^")
+  claim result.contains("\nNot ruled out: a formula that ")
 
   """
     {ruled_out(problem, found.kind)}
