@@ -17,8 +17,12 @@ pub fn Range.end(self) -> Expression {
   notation.write_polynomial(Polynomial.linear(integer(@slope), @offset), @length)
 }
 
+spec fn Range.end_at(self, length: Int) -> Int { @slope * length + @offset.value() }
+
 // Returns the least length at which the range's end is at least `point`.
 pub fn Range.length_reaching(self, point: Integer) -> Integer {
+  claim @end_at(result.value() - 1) < point.value() <= @end_at(result.value())
+
   division = @offset.sub(point).div_rem_floor(integer(@slope)) else panic("the slope isn't 0")
   division.quotient.neg()
 }
@@ -32,6 +36,9 @@ pub fn Range.partial_scope(self) -> Scope { Scope { ..@term_scope(), start: @sta
 // Where the final formula has to be defined. That leaves out the empty sum if it has a negative
 // length, which nobody needs and which can make a formula longer.
 pub fn Range.formula_scope(self) -> Scope {
+  // It covers every sum that has a term, and none that ends before the empty one does.
+  claim @end_at(result.start.value() - 1) < @start.value() <= @end_at(result.start.value()) + 1
+
   empty = @length_reaching(@start.sub_int(1))
   Scope { index: @length, start: if empty.negative { @length_reaching(@start) } else { empty } }
 }

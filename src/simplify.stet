@@ -126,7 +126,17 @@ fn Reader.visit_factorial(edit self, argument: Expression) -> Combination? {
 
 // Returns the first k from `start` on at which slope*k + offset is negative.
 fn first_negative(linear: Linear, start: Integer) -> Integer? {
-  if linear.slope.mul(start).add(linear.offset).negative { return start }
+  claim if result is some(at) { at.value() >= start.value() and linear.value(at.value()) < 0 }
+  claim every k: Integer {
+    if k.value() >= start.value() and linear.value(k.value()) < 0 {
+      result is some(at) and at.value() <= k.value()
+    }
+  }
+
+  proof integers.sign_by_value(linear.slope)
+  at_start = linear.slope.mul(start).add(linear.offset)
+  proof integers.sign_by_value(at_start)
+  if at_start.negative { return start }
   if not linear.slope.negative { return none }
   last_allowed = linear.offset.div_rem_floor(linear.slope.neg()) else panic("the slope isn't 0")
   last_allowed.quotient.add_int(1)
@@ -134,6 +144,8 @@ fn first_negative(linear: Linear, start: Integer) -> Integer? {
 
 // slope*k + fixed_slope*n + offset
 pub data Linear { slope: Integer, fixed_slope: Integer, offset: Integer }
+
+spec fn Linear.value(self, k: Int) -> Int { @slope.value() * k + @offset.value() }
 
 fn Linear.is_constant(self) -> Bool { @slope.is_zero() and @fixed_slope.is_zero() }
 
