@@ -2,16 +2,13 @@
 """Checks what the built program prints as a reader would, with Python's parser and arithmetic.
 
 The formula has to match the terms added up one by one, and the ratio and each line of the proof
-have to hold at several points. The last few sums are there for their size.
+have to hold at several points. The last few sums are there for their size. After those come nested
+terms, drawn at random and made to telescope.
 """
-import math
-import os
+import random
 import re
-import subprocess
-import sys
-from fractions import Fraction
 
-sys.set_int_max_str_digits(0)
+from reader import check_ratio, check_undefined, draw_term, run, value
 
 # The term, the first index and the last.
 SUMS = [
@@ -28,26 +25,13 @@ SUMS = [
     ("1/((3*k - 2)*(3*k + 4))", -2, "n"),
     ("(k^2 - 25)/(k - 5)", 6, "n"),
     ("k*2^(n - k) + (n - k)^2 + k*k!", 1, "n + 2"),
+    ("2^k + k*k!", 1, "n"),
+    ("(2*k)!^2/(16^k*k!^3*(k + 14)!)", 1, "n"),
     ("k^200", 1, "n"),
     ("k^100*(2/3)^k", 1, "n"),
     ("1/(k*(k + 100))", 1, "n"),
     ("k*k!", 3000, "1000*n"),
 ]
-
-
-class Exact(Fraction):
-    """A number that `x[FACTORIAL]` takes the factorial of, since that binds as tightly as x! does."""
-
-    def __getitem__(self, _):
-        assert self.denominator == 1
-        return Exact(math.factorial(self.numerator))
-
-
-def value(text, **variables):
-    code = re.sub(r"\d+", r"Exact('\g<0>')", text).replace("^", "**").replace("!", "[FACTORIAL]")
-    code = re.sub(r"(?<!Exact)\(", "Exact(", code)
-    names = {name: Exact(number) for name, number in variables.items()}
-    return eval(code, {"Exact": Exact, "FACTORIAL": None}, names)
 
 
 def chain(report, left):
@@ -56,13 +40,19 @@ def chain(report, left):
     return re.findall(r"= (.*)", lines)
 
 
-def check(term, first, last):
-    command = [os.environ["PROGRAM"], term, "--from", str(first), "--to", last]
-    report = subprocess.run(command, check=True, capture_output=True, text=True).stdout
+def ratios(report, term):
+    """Returns each part of the term with its ratio."""
+    whole = re.findall(r"term\(k \+ 1\)/term\(k\) = (.*)", report)
+    return [(term, ratio) for ratio in whole] + re.findall(r"^    (.*) has the ratio (.*)", report, re.M)
+
+
+def check(term, first, last, outcome):
+    assert outcome.returncode == 0, (term, outcome)
+    report = outcome.stdout
     formula = report.splitlines()[2]
     least = int(re.search(r"for every integer n >= (-?\d+)", report).group(1))
     [partial_sum] = chain(report, "S(k)")
-    ratio = re.search(r"term\(k \+ 1\)/term\(k\) = (.*)", report)
+    parts = ratios(report, term)
 
     for n in range(least, least + (1 if first > 100 else 4)):
         total = sum(value(term, k=k, n=n) for k in range(first, int(value(last, n=n)) + 1))
@@ -75,10 +65,24 @@ def check(term, first, last):
             assert value(partial_sum, k=k, n=n) - value(partial_sum, k=k - 1, n=n) == current
             for text in chain(report, "S(k) - S(k - 1)"):
                 assert value(text, k=k, n=n) == current, (term, text, k)
-            if ratio and current != 0:
-                assert value(ratio.group(1), k=k) == value(term, k=k + 1, n=n) / current, (term, k)
+            assert sum(value(part, k=k, n=n) for part, _ in parts) == current, (term, k)
+        for part, ratio in parts:
+            check_ratio(part, ratio, first, n)
 
 
-assert value("2*3!^2 - (1 + 2)!/4 - 2^2") == Fraction(133, 2)
 for case in SUMS:
-    check(*case)
+    check(*case, run(*case))
+
+rng = random.Random(1)
+formulas = 0
+for _ in range(120):
+    planted = draw_term(rng, 2)
+    term = f"{planted.replace('K', '(k + 1)')} - {planted.replace('K', 'k')}"
+    case = (term, rng.randint(-1, 3), rng.choice(["n", "n - 1", "2*n + 1"]))
+    outcome = run(*case)
+    if outcome.returncode == 3:
+        check_undefined(term, case[1], outcome.stderr)
+    else:
+        check(*case, outcome)
+        formulas += 1
+assert 40 <= formulas <= 100, formulas
