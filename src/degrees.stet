@@ -25,10 +25,7 @@ pub spec fn listed(coefficients: [Integer]) -> [Int] { coefficients.map(each => 
 pub proof fn listed_value(coefficients: [Integer], k: Int) {
   claim value(listed(coefficients), k) == meaning.value_at(coefficients, k)
 
-  if coefficients.size > 0 {
-    listed_value(coefficients[1..], k)
-    prove listed(coefficients)[1..] == listed(coefficients[1..])
-  }
+  if coefficients.size > 0 { listed_value(coefficients[1..], k) }
 }
 
 spec fn rest(p: [Int]) -> [Int] {
@@ -55,10 +52,7 @@ proof fn combined_value(s: Int, p: [Int], t: Int, q: [Int], k: Int) {
   claim value(combined(s, p, t, q), k) == s * value(p, k) + t * value(q, k)
   decreases p.size + q.size
 
-  if p.size + q.size > 0 {
-    combined_value(s, rest(p), t, rest(q), k)
-    prove combined(s, p, t, q)[1..] == combined(s, rest(p), t, rest(q))
-  }
+  if p.size + q.size > 0 { combined_value(s, rest(p), t, rest(q), k) }
 }
 
 // The quotient of p by k - root.
@@ -71,21 +65,14 @@ spec fn quotient(p: [Int], root: Int) -> [Int] {
 proof fn quotient_value(p: [Int], root: Int, k: Int) {
   claim value(p, k) == value(p, root) + (k - root) * value(quotient(p, root), k)
 
-  if p.size > 1 {
-    quotient_value(p[1..], root, k)
-    prove quotient(p, root)[1..] == quotient(p[1..], root)
-  }
+  if p.size > 1 { quotient_value(p[1..], root, k) }
 }
 
 proof fn zero_quotient(p: [Int], root: Int) {
   require value(p, root) == 0, every each in quotient(p, root) { each == 0 }
   claim every each in p { each == 0 }
 
-  if p.size > 1 {
-    prove quotient(p, root)[0] == value(p[1..], root)
-    prove quotient(p, root)[1..] == quotient(p[1..], root)
-    zero_quotient(p[1..], root)
-  }
+  if p.size > 1 { zero_quotient(p[1..], root) }
 }
 
 // A polynomial that has as many roots as coefficients is 0.
@@ -123,6 +110,7 @@ pub proof fn left_sides_combine(a: [Int], b: [Int], s: Int, x: [Int], t: Int, y:
   claim left_side_at(a, b, combined(s, x, t, y), k)
     == s * left_side_at(a, b, x, k) + t * left_side_at(a, b, y, k)
 
+  // The left side uses x at two points.
   combined_value(s, x, t, y, k)
   combined_value(s, x, t, y, k + 1)
 }
@@ -178,7 +166,6 @@ proof fn top_of_left_side(a: [Int], b: [Int], growth: Int, x: [Int], top: Int, p
     top_of_left_side(raised(a), [0] + b, growth + 1, x[1..], top - 1, power)
     combined_at(x[0], combined(1, a, -1, b), 1, left_side(raised(a), [0] + b, x[1..]), power)
     combined_at(1, a, -1, b, power)
-    prove pivot(raised(a), [0] + b, growth + 1, top - 1) == pivot(a, b, growth, top)
   }
 }
 
@@ -258,10 +245,9 @@ pub proof fn unreachable(
     lowered = combined(s, x, t, special)
     side = combined(s * multiple, miss, t, lowest)
     prove every k: Int { value(side, k) == left_side_at(a, b, lowered, k) } by {
+      // The left side is linear in x.
       left_sides_combine(a, b, s, x, t, special, k)
       combined_value(s * multiple, miss, t, lowest, k)
-      prove left_side_at(a, b, x, k) == multiple * value(miss, k)
-      prove left_side_at(a, b, special, k) == value(lowest, k)
     }
 
     combined_at(s, x, t, special, top)

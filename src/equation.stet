@@ -126,11 +126,11 @@ fn Equation.special_degree(self) -> Size? {
   proof Integer.equals_by_value(@ahead.leading(), @behind.leading())
   if not @leading_terms_cancel() { return none }
   gap = @behind.coefficient(@growth()).sub(@ahead.coefficient(@growth()))
-  prove @ahead.leading().value() != 0
+
+  // The pivot is linear in the degree, so it has at most one zero.
   prove every d: Int { @pivot(d) == d * @ahead.leading().value() - gap.value() }
   degree = try integers.exact_quotient(gap, @ahead.leading())
   proof integers.sign_by_value(degree)
-  prove every d: Int { (@pivot(d) == 0) == (d == degree.value()) }
   if degree.negative { none } else { integers.to_count(degree) }
 }
 

@@ -18,15 +18,12 @@ spec fn Equation.list_side_at(self, x: [Int], k: Int) -> Int {
   degrees.left_side_at(listed(@ahead), listed(@behind), x, k)
 }
 
-proof fn growth_is_right(equation: Equation) {
-  claim degrees.grows_by(listed(equation.ahead), listed(equation.behind), equation.growth())
-}
-
 proof fn same_degree(p: Polynomial) { claim degrees.degree(listed(p)) == p.degree() }
 
 proof fn same_left_side(equation: Equation, x: Polynomial, k: Int) {
   claim equation.left_side_at(x, k) == equation.list_side_at(listed(x), k)
 
+  // Each of the four values is the same for a list.
   degrees.listed_value(equation.ahead.coefficients, k)
   degrees.listed_value(equation.behind.coefficients, k)
   degrees.listed_value(x.coefficients, k)
@@ -49,10 +46,7 @@ proof fn degree_of_left_side(equation: Equation, x: Polynomial, side: Polynomial
     side.degree() == x.degree() + equation.growth()
   }
 
-  growth_is_right(equation)
   is_list_side(equation, x, side)
-  same_degree(x)
-  same_degree(side)
   (a, b) = (listed(equation.ahead), listed(equation.behind))
   degrees.degree_of_left_side(a, b, equation.growth(), listed(x), listed(side))
 }
@@ -81,11 +75,8 @@ proof fn nothing_solves(
 
   claim equation.has_no_solution()
 
-  growth_is_right(equation)
   is_list_side(equation, special, lowest)
   same_degree(special)
-  same_degree(lowest)
-  same_degree(miss)
   (a, b, near) = (listed(equation.ahead), listed(equation.behind), listed(closest.numerator))
   prove every x: Polynomial, divisor: Integer {
     if divisor.value() != 0 { not equation.is_solved_by(x, divisor.value()) }
@@ -100,9 +91,6 @@ proof fn nothing_solves(
         same_left_side(equation, closest.numerator, k)
         degrees.listed_value(miss.coefficients, k)
         degrees.left_sides_combine(a, b, scale, listed(x), -m, near, k)
-        prove equation.left_side_at(x, k) == m * equation.target.value(k)
-        prove miss.value(k)
-          == scale * equation.target.value(k) - equation.left_side_at(closest.numerator, k)
       }
 
       degrees.unreachable(

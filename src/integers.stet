@@ -20,8 +20,6 @@ pub proof fn sign_by_value(n: Integer) {
   claim n.negative == (n.value() < 0)
 
   prove n.magnitude.is_zero() == (n.magnitude.value() == 0)
-
-  Integer.equals_by_value(n, Integer { negative: false, magnitude: n.magnitude })
 }
 
 // The result is never negative.

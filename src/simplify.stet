@@ -133,7 +133,6 @@ fn first_negative(linear: Linear, start: Integer) -> Integer? {
     }
   }
 
-  proof integers.sign_by_value(linear.slope)
   at_start = linear.slope.mul(start).add(linear.offset)
   proof integers.sign_by_value(at_start)
   if at_start.negative { return start }
