@@ -41,6 +41,12 @@ test "a formula is found however high its special degree is" {
   expect_true_sum(sum, found)
 }
 
+test "a formula is found across any gap between factors" {
+  gap = each(1..=24)
+  expect formula("1/(k(k + {gap}))") is not none
+  expect formula("1/(k^2 + 1) - 1/((k + {gap})^2 + 1)") is not none
+}
+
 test "the sums that loops give" {
   expect formula("n - i - 1", from: "0", to: "n - 1") == "n*(n - 1)/2"
   expect formula("j*2^(h - j)", from: "0", to: "h") == "2^(h + 1) - (h + 2)"
