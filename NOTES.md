@@ -16,10 +16,12 @@
    trouble would cancel. I'm told where, or else which part of the term can't be handled.
 4. I'm told that there's no formula only if none of that kind exists, and I'm told which kind.
 5. A term that the command can't handle is refused. It's never misread, and never gets a verdict.
+6. Every ratio that I'm shown is true, and so is every reason that's given for a verdict.
 
 ## Other rules that a user would notice
 - A formula covers the empty sum too, unless that has a negative length.
-- If the term uses the length, a verdict only rules out a formula that telescopes, and says so.
+- If the term changes with the length, a verdict only rules out a formula that telescopes, and says
+  so. A length that cancels, as in `1/k + n - n`, doesn't count.
 - A term that uses only the length, such as `n^2`, is a constant, and the report points that out.
 - The factorial of a negative number is undefined, even in a divisor. `0^0` is 1.
 - Of several undefined points, the earliest that was found is reported. Nothing is looked for in an

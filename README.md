@@ -60,28 +60,50 @@ a gap of a million won't finish.
 
 ## How far to trust it
 
-**Checked on every run.** The formula and each equation of its proof are read back from the text
-that's about to be printed, and tested as exact identities, with both sides defined over the whole
-range. If that ever fails, the command prints no formula and exits with 101.
+**Checked on every run.** The algebra in a report is read back from the text that's about to be
+printed. If a check ever fails, the command prints no formula and no verdict, and exits with 101.
+- The formula and each equation of its proof are exact identities, with both sides defined over the
+  whole range.
+- Each ratio takes its part of the term to the next one. With a formula, the parts add up to the term.
+- In a verdict, the part is all that the term has of one kind, A, B and C give its ratio, and no root
+  of B is 0, 1, 2, ... more than a root of A. No X solves the equation, and the degree bound and the
+  listed left sides belong to that equation.
+- A verdict rules out only telescoping formulas just when the term changes with the length.
 
 **Proved.**
-- The report of a formula is only written for one that has passed that check.
+- An answer on standard output is always the report of a formula or a verdict that passed its check.
+  A sum that's refused, or found to be undefined, gets neither.
+- If a verdict passes, then no polynomial X with rational coefficients, of any degree, solves
+  `A(k)*X(k + 1) - B(k - 1)*X(k) = C(k)`, for the A, B and C that were read back. The proof stops at
+  that equation. Gosper's theorem, and that parts of different kinds can't cancel, are taken on trust.
+- An X above the degree bound always makes the left side's degree higher than C's.
+- A verdict's report names the kind of formula that was checked, in the words "has no hypergeometric
+  formula" or "has no telescoping hypergeometric formula", and goes on to what is and isn't ruled
+  out. A formula's report gives the formula that was checked.
+- The least length that's worked out for a formula leaves out no sum that has a term.
+- Given a factorial's argument as `a*k + b`, the first point where it's negative is found.
 - Adding, subtracting, multiplying, raising and substituting polynomials gives the right value at
   every 64-bit integer, however large the coefficients are. So does any quotient that's found.
 - So does adding, multiplying, inverting and substituting into ratios of polynomials, wherever that
   doesn't divide by 0. Canceling common factors changes no value, and adds no undefined point.
-- The report of no formula always includes its paragraph on what was ruled out.
 
 **Only tested.**
-- Reading a term, finding where it's undefined, and the rules for powers and factorials. The check
-  relies on these, so they're compared with a plain calculator on generated terms. Python also
-  checks the printed formulas and proofs of some sums.
-- That a verdict of no formula is right. Tests build terms that are known to telescope, and expect a
-  formula for each.
-- The printed ratios, and the wording of each report, including a verdict's paragraph and reasons.
+- Reading a term, finding where else it's undefined, and the rules for powers and factorials. The
+  checks use the same parser and simplifier as the search, so a slip there could fool both. Tests draw
+  terms with divisors and factorials inside divisors, exponents and factorials, and compare them with
+  a calculator that uses neither.
+- The checks themselves, apart from what's proved above. Tests give them proofs and verdicts with one
+  wrong line. The check on the roots of A and B tries every shift, but if a root may be beyond 2048 in
+  size, it uses the same root finder as the search.
+- That the search gets an answer past its check. Tests build terms that are known to telescope, and
+  expect a formula for each.
+- The rest of each report's wording, and that each checked text is put in its right place. Python
+  reads whole reports with its own parser, adds up the sums, and solves the verdicts' equations again.
 
 ## The code
 
 `main` calls `problem` to read the sum, `summation` to solve it, and `report` or `complaint` to word
-the answer. `simplify` turns an expression into `hypergeometric` terms and finds undefined points,
-`gosper` and `equation` are the algorithm, and `proof` writes the proof and checks it.
+the answer. `simplify` turns an expression into `hypergeometric` terms and finds undefined points, and
+`gosper` and `equation` are the algorithm. `proof`, `verdict` and `ratio` each write out a part of the
+answer and check it. `meaning`, `degrees` and `equation_lemmas` hold only lemmas and definitions for
+the claims.
