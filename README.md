@@ -64,10 +64,11 @@ a gap of a million won't finish.
 printed. If a check ever fails, the command prints no formula and no verdict, and exits with 101.
 - The formula and each equation of its proof are exact identities, with both sides defined over the
   whole range.
-- Each ratio takes its part of the term to the next one. With a formula, the parts add up to the term.
-- In a verdict, the part is all that the term has of one kind, A, B and C give its ratio, and no root
-  of B is 0, 1, 2, ... more than a root of A. No X solves the equation, and the degree bound and the
-  listed left sides belong to that equation.
+- Each ratio takes its part of the term to the next one. With a formula, the parts add up to the
+  term.
+- In a verdict, the part is all that the term has of one kind, A, B and C give its ratio, and no
+  root of B is 0, 1, 2, ... more than a root of A. No X solves the equation, and the degree bound
+  and the listed left sides belong to that equation.
 - A verdict rules out only telescoping formulas just when the term changes with the length.
 
 **Proved.**
@@ -75,7 +76,8 @@ printed. If a check ever fails, the command prints no formula and no verdict, an
   A sum that's refused, or found to be undefined, gets neither.
 - If a verdict passes, then no polynomial X with rational coefficients, of any degree, solves
   `A(k)*X(k + 1) - B(k - 1)*X(k) = C(k)`, for the A, B and C that were read back. The proof stops at
-  that equation. Gosper's theorem, and that parts of different kinds can't cancel, are taken on trust.
+  that equation. Gosper's theorem, and that parts of different kinds can't cancel, are taken on
+  trust.
 - An X above the degree bound always makes the left side's degree higher than C's.
 - A verdict's report names the kind of formula that was checked, in the words "has no hypergeometric
   formula" or "has no telescoping hypergeometric formula", and goes on to what is and isn't ruled
@@ -89,21 +91,22 @@ printed. If a check ever fails, the command prints no formula and no verdict, an
 
 **Only tested.**
 - Reading a term, finding where else it's undefined, and the rules for powers and factorials. The
-  checks use the same parser and simplifier as the search, so a slip there could fool both. Tests draw
-  terms with divisors and factorials inside divisors, exponents and factorials, and compare them with
-  a calculator that uses neither.
-- The checks themselves, apart from what's proved above. Tests give them proofs and verdicts with one
-  wrong line. The check on the roots of A and B tries every shift, but if a root may be beyond 2048 in
-  size, it uses the same root finder as the search.
+  checks use the same parser and simplifier as the search, so a slip there could fool both. Tests
+  draw terms with divisors and factorials inside divisors, exponents and factorials, and compare
+  them with a calculator that uses neither.
+- The checks themselves, apart from what's proved above. Tests give them proofs and verdicts with
+  one wrong line. The check on the roots of A and B tries every shift, but if a root may be beyond
+  2048 in size, it uses the same root finder as the search.
 - That the search gets an answer past its check. Tests build terms that are known to telescope, and
   expect a formula for each.
 - The rest of each report's wording, and that each checked text is put in its right place. Python
-  reads whole reports with its own parser, adds up the sums, and solves the verdicts' equations again.
+  reads whole reports with its own parser, adds up the sums, and solves the verdicts' equations
+  again.
 
 ## The code
 
 `main` calls `problem` to read the sum, `summation` to solve it, and `report` or `complaint` to word
-the answer. `simplify` turns an expression into `hypergeometric` terms and finds undefined points, and
-`gosper` and `equation` are the algorithm. `proof`, `verdict` and `ratio` each write out a part of the
-answer and check it. `meaning`, `degrees` and `equation_lemmas` hold only lemmas and definitions for
-the claims.
+the answer. `simplify` turns an expression into `hypergeometric` terms and finds undefined points,
+and `gosper` and `equation` are the algorithm. `proof`, `verdict` and `ratio` each write out a part
+of the answer and check it. `meaning`, `degrees` and `equation_lemmas` hold only lemmas and
+definitions for the claims.

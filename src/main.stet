@@ -30,6 +30,7 @@ fn answer(options: Options) -> Exit {
   claim if fails { Console.print never called }
 
   // All that's printed is a report, which has to have passed its check.
+  claim never uses Stdout except [Console.print]
   claim before Console.print(text) {
     report.formula returned text or report.no_formula returned text
   }
@@ -57,6 +58,9 @@ fn complain(exit: Exit, message: Str) -> Exit {
 }
 
 fn main() -> u8 {
+  // Apart from the help, only `answer` prints to standard output.
+  claim never uses Stdout except [answer, cli.read, cli.report]
+
   options = cli.read<Options>("closed-form") catch e { return cli.report(e) }
   exit = answer(options) catch e {
     match e {
