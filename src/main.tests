@@ -177,3 +177,10 @@ test "what can't be handled is refused, with no verdict" with scenarios {
     expect_refused("", "TERM")
   })
 }
+
+test "scientific notation isn't taken for a variable named e" with scenarios {
+  with_tool(() => {
+    expect_refused("'2.5e-9*n^2'", "can't read the term")
+    expect_refused("k --to 1e+6", "can't read --to")
+  })
+}
