@@ -34,6 +34,18 @@ test "what could be read in two ways is refused" {
     == "1: a variable is one letter, and there are no functions such as log"
 }
 
+test "no part of a number, as programs write it, is read as a variable" (whole: u8, power: u8) {
+  number = each("{whole}", "{whole}.{power}", "{whole}.", ".{whole}", "{whole}_000", "0x{whole}")
+    + each(["", "e{power}", "e+{power}", "e-{power}", "E{power}", "E+{power}", "E-{power}"])
+  parsed = parse(
+    each("#", "#*k", "#k", "k/(#)", "(1 + #)^k", "k - # + 1").replace("#", number)
+  ) catch _ {
+    return
+  }
+
+  expect parsed.names().all(name => name == "k")
+}
+
 test "a mistake is reported with its column" {
   expect understood("") == "1: expected a number, a variable or ("
   expect understood("k + ") == "5: expected a number, a variable or ("
