@@ -26,8 +26,8 @@
 - The factorial of a negative number is undefined, even in a divisor. `0^0` is 1.
 - Of several undefined points, the earliest that was found is reported. Nothing is looked for in an
   operation on a part that's refused, that divides by a plain 0 or that has a negative factorial.
-- `1/2k`, `3^2k` and `k!!` are refused, since people read them in different ways. `2k!` is `2*(k!)`,
-  `-k^2` is `-(k^2)`, and `**` means `^`.
+- `1/2k`, `3^2k`, `2e-3` and `k!!` are refused, since people read them in different ways. `2k!` is
+  `2*(k!)`, `-k^2` is `-(k^2)`, and `**` means `^`.
 - Decimals are exact, and a constant such as 100! is printed as its digits.
 - Formulas and verdicts go to standard output. Refusals and undefined terms go to standard error.
 - An exponent, a factorial or a gap between factors that would have to be worked out is refused

@@ -92,7 +92,21 @@ fn parse_atom(edit input: Scanner) -> Expression {
     )
   }
 
-  parse_number(edit input)
+  parsed = parse_number(edit input)
+
+  // To a programmer, 2e-3 is 0.002 and not 2*e - 3.
+  if starts_power_of_ten(input) {
+    fail input.error("scientific notation isn't supported: write 2e-3 as 2*10^-3")
+  }
+
+  parsed
+}
+
+// Looks ahead for something like e-3 or E6.
+fn starts_power_of_ten(take input: Scanner) -> Bool {
+  if not (input.eat("e") or input.eat("E")) { return false }
+  _ = input.eat("+") or input.eat("-")
+  not input.eat_while(digits).is_empty()
 }
 
 // A decimal is exact, so 0.25 is 25/100.

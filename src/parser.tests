@@ -22,6 +22,7 @@ test "a * can be left out" {
 }
 
 expect understood("0.25^k") == "(25/100)^k"
+expect understood("2e - 3 + 2*e-3 + 2e-n") == "2*e - 3 + 2*e - 3 + 2*e - n"
 
 test "what could be read in two ways is refused" {
   divisor = "it isn't clear whether this is part of the divisor: add parentheses or *"
@@ -29,6 +30,8 @@ test "what could be read in two ways is refused" {
   expect understood("1/k(k+1)") == "4: {divisor}"
   expect understood("3^2k")
     == "4: it isn't clear whether this is part of the exponent: add parentheses or *"
+  expect understood(each("2e-3", "2E+3", "2e3"))
+    == "2: scientific notation isn't supported: write 2e-3 as 2*10^-3"
   expect understood("k!!") == "3: double factorials aren't supported"
   expect understood("log(2)")
     == "1: a variable is one letter, and there are no functions such as log"
