@@ -184,3 +184,9 @@ test "scientific notation isn't taken for a variable named e" with scenarios {
     expect_refused("k --to 1e+6", "can't read --to")
   })
 }
+
+test "a gap that's too large to check is refused" with scenarios {
+  with_tool(() => {
+    expect_refused("'n*(k + 10^10)! + k!'", "too large to compute")
+  })
+}
