@@ -61,7 +61,8 @@ a gap of a million won't finish.
 ## How far to trust it
 
 **Checked on every run.** The algebra in a report is read back from the text that's about to be
-printed. If a check ever fails, the command prints no formula and no verdict, and exits with 101.
+printed. If a check ever fails, the command prints no formula and no verdict, and exits with 101. A
+sum that's too large to check is refused.
 - The formula and each equation of its proof are exact identities, with both sides defined over the
   whole range.
 - Each ratio takes its part of the term to the next one. With a formula, the parts add up to the

@@ -1,4 +1,5 @@
 // A formula with its proof by induction, and the check that it has to pass before it's shown.
+import scan { ParseError }
 import ./expression { Expression }
 import ./hypergeometric { Combination }
 import ./integers { integer }
@@ -6,7 +7,7 @@ import ./notation
 import ./parser
 import ./problem { Problem }
 import ./ratio { Ratio }
-import ./simplify { Scope }
+import ./simplify { Scope, Undefined, Unsupported }
 
 // These are the very texts that get printed, so the check also covers how they were written out.
 pub data Proof {
@@ -45,7 +46,8 @@ pub fn write(problem: Problem, partial_sum: Combination) -> Proof {
 // Reads the proof back, and tests each of its equations as an identity over the whole range, with
 // both sides defined. It takes nothing from Gosper's algorithm.
 pub fn holds(problem: Problem, proof: Proof) -> Bool {
-  ratio.all_hold(problem, proof.ratios) and (equations_hold(problem, proof) catch _ { false })
+  if not ratio.all_hold(problem, proof.ratios) { return false }
+  equations_hold(problem, proof) catch ParseError(_) | Undefined(_) | Unsupported(_) { false }
 }
 
 fn equations_hold(problem: Problem, proof: Proof) -> Bool {

@@ -4,7 +4,7 @@ import ./proof { Proof }
 import ./verdict { Kind, Verdict }
 
 pub fn formula(problem: Problem, found: Proof) -> Text {
-  proved require proof.holds(problem, found)
+  proved require proof.holds(problem, found) returns true
 
   // The answer that's given is the formula that was checked.
   claim result.contains(" is\n\n  {found.formula}\n\nfor every integer ")
@@ -87,7 +87,7 @@ fn chain(left: Str, steps: [Text]) -> Text {
 }
 
 pub fn no_formula(problem: Problem, found: Verdict) -> Text {
-  proved require verdict.holds(problem, found)
+  proved require verdict.holds(problem, found) returns true
 
   // The report names the kind that was checked, and says what formulas are of that kind.
   claim if found.kind is :hypergeometric {

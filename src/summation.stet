@@ -9,10 +9,11 @@ import ./verdict { Verdict }
 pub type Answer = formula(Proof) | no_formula(Verdict)
 
 // Taking differences keeps dissimilar terms dissimilar, and those can't cancel. So the whole term
-// telescopes just when each of its parts does.
+// telescopes just when each of its parts does. Fails with TooLarge if either the search or the
+// check would need a number that's too large.
 pub fn solve(problem: Problem) -> Answer {
-  claim if succeeds and result is :formula(found) { proof.holds(problem, found) }
-  claim if succeeds and result is :no_formula(found) { verdict.holds(problem, found) }
+  claim if succeeds and result is :formula(found) { proof.holds(problem, found) returns true }
+  claim if succeeds and result is :no_formula(found) { verdict.holds(problem, found) returns true }
 
   var parts = List<Term>()
   for part in problem.term.terms {

@@ -124,5 +124,5 @@ test "factors that are far apart get an answer, or are refused as too large" {
   shapes = ["1/#", "1/(#^2 + 1)", "(-1)^#", "#!", "#*#!", "1/(2*#)!"]
   (near, far) = (each(shapes).replace("#", "k"), each(shapes).replace("#", "(k + 10^10)"))
   term = "{each("1", "n", "2^n", "(-1)^k")}*{far} {each("+", "*")} {near}"
-  _ = formula(term, to: each("n", "2n - 10^10")) catch integers.TooLarge(_) { return }
+  _ = formula(term, to: each("n", "2n - 10^10")) catch e { expect e is integers.TooLarge(_) }
 }

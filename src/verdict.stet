@@ -9,7 +9,7 @@ import ./problem { Problem }
 import ./ratio { Ratio }
 import ./read_back
 import ./shifts
-import ./simplify
+import ./simplify { Undefined, Unsupported }
 
 // The kind of formula that's ruled out. When the length is also in the term, a sum can have a
 // formula without telescoping, as the binomial theorem shows. So less is ruled out.
@@ -56,7 +56,7 @@ fn text_of(polynomial: Polynomial, k: Str) -> Text { "{notation.write_polynomial
 
 // Reads the verdict back, and tests each of its statements. Gosper's theorem does the rest.
 pub fn holds(problem: Problem, verdict: Verdict) -> Bool {
-  claim if result {
+  claim if succeeds and result {
     printed_form(verdict, problem.range.index) is some(form) and form.has_no_solution()
   }
 
@@ -67,8 +67,8 @@ pub fn holds(problem: Problem, verdict: Verdict) -> Bool {
     and ratio.holds(problem, verdict.ratio)
     and is_form_of(form, verdict.ratio, k)
     and shifts.are_apart(form.a, form.b)
-    and (is_right_kind(verdict.kind, problem) catch _ { false })
-    and (lists_each_trial(verdict, equation, k) catch _ { false })
+    and is_right_kind(verdict.kind, problem)
+    and lists_each_trial(verdict, equation, k)
 }
 
 pub fn printed_form(verdict: Verdict, k: Str) -> Form? {
@@ -90,8 +90,11 @@ fn is_right_kind(kind: Kind, problem: Problem) -> Bool {
   (length, scope) = (problem.range.length, problem.range.term_scope())
   if not problem.written.names().has(length) { return kind is :hypergeometric }
   at_one = problem.written.with_value(length, expression.of_int(1))
-  change = simplify.simplify(at_one, scope).sub(problem.term)
-  change.is_zero() == (kind is :hypergeometric)
+  term_at_one = simplify.simplify(at_one, scope) catch Undefined(_) | Unsupported(_) {
+    return false
+  }
+
+  term_at_one.sub(problem.term).is_zero() == (kind is :hypergeometric)
 }
 
 fn lists_each_trial(verdict: Verdict, equation: Equation, k: Str) -> Bool {
