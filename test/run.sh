@@ -2,13 +2,14 @@
 # Tests the output and exit codes of the built program, $PROGRAM. It runs in an empty folder.
 set -eu
 
-# Takes an exit code, a text that has to be printed, and the program's arguments.
+# Takes an exit code, a text that has to be printed, and the program's arguments. None should
+# take more than a second or so.
 expect() {
   expected_code=$1
   expected_text=$2
   shift 2
   code=0
-  "$PROGRAM" "$@" > out 2>&1 || code=$?
+  timeout 30 "$PROGRAM" "$@" > out 2>&1 || code=$?
   if [ "$code" != "$expected_code" ] || ! grep -qF -- "$expected_text" out; then
     echo "$*: expected exit code $expected_code and '$expected_text', but got $code:"
     head -c 2000 out
@@ -21,4 +22,5 @@ expect 0 'n*(n + 1)/2' 'n - i' --from 0 --to 'n - 1'
 expect 1 'Ruled out:' '1/k'
 expect 2 "can't handle" 'k^k'
 expect 3 'undefined at k = 5' '(k - 5)/(k - 5)'
+expect 0 '(10000/10001)^(n - 10950)' '1.0001^(10950 - k)'
 expect 0 'usage' --help
