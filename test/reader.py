@@ -24,9 +24,9 @@ def value(text, **variables):
     return eval(code, {"Exact": Exact, "FACTORIAL": None}, names)
 
 
-def run(term, first, last="n"):
+def run(term, first, last="n", seconds=None):
     command = [os.environ["PROGRAM"], term, "--from", str(first), "--to", last]
-    return subprocess.run(command, capture_output=True, text=True)
+    return subprocess.run(command, capture_output=True, text=True, timeout=seconds)
 
 
 def check_ratio(part, ratio, first, n):
