@@ -145,16 +145,25 @@ fn total_degree(fraction: Fraction) -> Int {
 // Splits `number` into a simpler number and a power of `base`, and returns that number and
 // exponent.
 fn absorb_into_power(number: Rational, base: Rational) -> (Rational, Int) {
-  var rest = number, exponent = 0
-  for direction in [1, -1] {
-    factor = base.pow(integer(-direction))
-    while integers.is_less(height(rest.mul(factor)), height(rest)) {
-      rest = rest.mul(factor)
-      exponent += direction
+  exponent = simplifying_steps(number, base.reciprocal()) - simplifying_steps(number, base)
+  (number.mul(base.pow(integer(-exponent))), exponent)
+}
+
+// Counts how many times in a row multiplying by `factor` makes the number simpler. Once a step
+// doesn't, no later one does, so the search can take long strides.
+fn simplifying_steps(number: Rational, factor: Rational) -> Int {
+  var steps = 0, stride = 1
+  while stride > 0 {
+    before_last = number.mul(factor.pow(integer(steps + stride - 1)))
+    if integers.is_less(height(before_last.mul(factor)), height(before_last)) {
+      steps += stride
+      stride *= 2
+    } else {
+      stride /= 2
     }
   }
 
-  (rest, exponent)
+  steps
 }
 
 fn height(number: Rational) -> Integer { number.numerator.abs().mul(number.denominator) }

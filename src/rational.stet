@@ -35,8 +35,14 @@ pub fn Rational.sub(self, other: Rational) -> Rational {
 
 pub fn Rational.is_less(self, other: Rational) -> Bool { @sub(other).numerator.negative }
 
+// Cancels crosswise first, since a gcd of the two products would cost much more.
 pub fn Rational.mul(self, other: Rational) -> Rational {
-  Rational(@numerator.mul(other.numerator), @denominator.mul(other.denominator))
+  left = Rational(@numerator, other.denominator)
+  right = Rational(other.numerator, @denominator)
+  Rational {
+    numerator: left.numerator.mul(right.numerator),
+    denominator: left.denominator.mul(right.denominator),
+  }
 }
 
 pub fn Rational.reciprocal(self) -> Rational { Rational(@denominator, @numerator) }
@@ -58,3 +64,8 @@ expect Rational.of(1, 2).sub(Rational.of(1, 3)) == Rational.of(1, 6)
 expect Rational.of(-2, 3).pow(integer(-3)) == Rational.of(-27, 8)
 expect Rational.of(-1).pow(integer(10).pow(30).add_int(1)) == Rational.of(-1)
 expect Rational.of(2).pow(integer(10).pow(30)) fails integers.TooLarge {}
+
+test "a product is in lowest terms" {
+  (a, b, c, d) = (each(-6..=6), each(1..=6), each(-6..=6), each(1..=6))
+  expect Rational.of(a, b).mul(Rational.of(c, d)) == Rational.of(a * c, b * d)
+}
