@@ -23,4 +23,5 @@ expect 1 'Ruled out:' '1/k'
 expect 2 "can't handle" 'k^k'
 expect 3 'undefined at k = 5' '(k - 5)/(k - 5)'
 expect 0 '(10000/10001)^(n - 10950)' '1.0001^(10950 - k)'
+expect 0 '(8192*n + 2)!' '(4k + 1)*k!/(2k + 1)!' --to 4096n
 expect 0 'usage' --help
