@@ -1,6 +1,6 @@
 #!/usr/bin/env python3
 """Large numbers that only say where a sum lies mustn't make it slow, or change its formula."""
-from reader import run
+from reader import run, value
 
 # K stands for the index.
 TERMS = [
@@ -8,6 +8,8 @@ TERMS = [
     "1/(K*(K + 2))",
     "K*K!",
     "(2*K)!/(4^K*(K!)^2)",
+    "(4*K + 1)*K!/(2*K + 1)!",
+    "(4*K + 2)!/(2*K + 1)! - (4*K - 2)!/(2*K - 1)!",
     "K*2^K",
     "K*(-2/3)^K",
     "1.0001^K",
@@ -27,3 +29,11 @@ for term in TERMS:
     for shift in [-10000, -77, 1023, 10000]:
         renumbered = term.replace("K", f"(k - {shift})")
         assert formula(renumbered, 1 + shift, f"n + {shift}") == expected, renumbered
+
+# Stopping at a multiple of the length puts that multiple in the formula, and adds no factor to it.
+for term in [term.replace("K", "k") for term in TERMS if "n" not in term]:
+    plain = formula(term, 1, "n")
+    for multiple in [4096, 1000, 3, 2]:
+        stretched = formula(term, 1, f"{multiple}*n")
+        assert value(stretched, n=1) == value(plain, n=multiple), (term, multiple)
+        assert stretched.count("n") <= plain.count("n"), (term, stretched)
