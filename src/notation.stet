@@ -107,10 +107,12 @@ fn absorb_into_factorials(term: Term, start: Integer) -> Term {
   candidates.min_by(each => total_degree(each.coefficient)) else panic("staying put is allowed")
 }
 
+// A step is the least that keeps the slopes' proportions, so it's 2 and 1 for (2000n)!/(1000n)!.
 fn move_all(term: Term, steps: Int, start: Integer) -> Term? {
-  var moved = term
+  var common = 0, moved = term
+  for each in term.factorials { common = common.gcd(each.slope) }
   for at, each in term.factorials {
-    moved = try move_factorial(moved, at, steps * each.slope, start)
+    moved = try move_factorial(moved, at, steps * each.slope / common, start)
   }
 
   moved
