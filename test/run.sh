@@ -25,3 +25,15 @@ expect 3 'undefined at k = 5' '(k - 5)/(k - 5)'
 expect 0 '(10000/10001)^(n - 10950)' '1.0001^(10950 - k)'
 expect 0 '(8192*n + 2)!' '(4k + 1)*k!/(2k + 1)!' --to 4096n
 expect 0 'usage' --help
+
+# A formula or a verdict that couldn't be written doesn't pass for an answer.
+if [ -e /dev/full ]; then
+  for term in 'k' '1/k' 'k^300' '1/k^300'; do
+    code=0
+    "$PROGRAM" "$term" > /dev/full 2> out || code=$?
+    if [ "$code" != 101 ] || ! grep -qF "couldn't write" out; then
+      echo "$term on a full disk: expected exit code 101 and a message, but got $code"
+      exit 1
+    fi
+  done
+fi
