@@ -29,6 +29,7 @@
 - `1/2k`, `3^2k`, `2e-3` and `k!!` are refused, since people read them in different ways. `2k!` is
   `2*(k!)`, `-k^2` is `-(k^2)`, and `**` means `^`.
 - Decimals are exact, and a constant such as 100! is printed as its digits.
-- Formulas and verdicts go to standard output. Refusals and undefined terms go to standard error.
+- Formulas and verdicts go to standard output. Refusals and undefined terms go to standard error. If
+  a report can't be written, as on a full disk, the command says so and exits with 101.
 - An exponent, a factorial or a gap between factors that would have to be worked out is refused
   above a billion. So is an expression that's nested more than 500 deep.

@@ -1,5 +1,6 @@
 import cli
 import io
+import system { Stdout }
 import ./complaint
 import ./integers
 import ./problem
@@ -23,6 +24,7 @@ table Exit   | code: u8 {
   no_formula | 1
   refused    | 2
   undefined  | 3
+  unwritten  | 101
 }
 
 fn answer(options: Options) -> Exit {
@@ -59,7 +61,7 @@ fn complain(exit: Exit, message: Str) -> Exit {
 
 fn main() -> u8 {
   // Apart from the help, only `answer` prints to standard output.
-  claim never uses Stdout except [answer, cli.read, cli.report]
+  claim never uses Stdout except [answer, cli.read, cli.report, Stdout.flush]
 
   options = cli.read<Options>("closed-form") catch e { return cli.report(e) }
   exit = answer(options) catch e {
@@ -70,6 +72,11 @@ fn main() -> u8 {
       )
       integers.TooLarge(_) => complain(:refused, complaint.too_large)
     }
+  }
+
+  // The runtime only reports lost output if the code is 0, which a verdict's isn't.
+  if Stdout.flush() is :failed(_) {
+    return complain(:unwritten, "couldn't write the report").code
   }
 
   exit.code
