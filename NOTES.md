@@ -7,6 +7,10 @@
   as x = 1.
 - What is "the range", when its length is a variable? It's every index from the first on. So
   `1/(k - 1000)` is reported as undefined, even though short sums of it have a value.
+- Is `3^2(k + 1)` as unclear as `3^2k`, which is refused? It's read as `9*(k + 1)`, just as
+  `k^2(k + 1)` is a product, and the report's first line shows that reading.
+- How short is a "short formula"? A gap between factors is multiplied out, so the sum of
+  `(k + 100)!/(k!*100!)` is a polynomial of degree 101, and not `(n + 101)!/(n!*101!) - 1`.
 
 ## Rules that must always hold
 1. A formula that's printed equals my sum, for every length that it says it covers.
@@ -32,4 +36,4 @@
 - Formulas and verdicts go to standard output. Refusals and undefined terms go to standard error. If
   a report can't be written, as on a full disk, the command says so and exits with 101.
 - An exponent, a factorial or a gap between factors that would have to be worked out is refused
-  above a billion. So is an expression that's nested more than 500 deep.
+  above a billion, as is the multiple in `--to`. So is an expression that's nested 500 deep.

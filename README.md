@@ -50,7 +50,8 @@ Build it with `stet release -o out/closed-form`, and then:
 - **The term** uses numbers, `+ - * / ^ !` and parentheses. A `*` can be left out, as in `2k(k + 1)`.
   Quote the term, so that the shell leaves it alone.
   - A power is anything to a whole number, or a number other than 0 to `a*k + b*n + c`.
-  - A factorial is of `a*k + b`. Write a binomial coefficient with factorials.
+  - A factorial is of `a*k + b`. Write a binomial coefficient with factorials, as in `(2k)!/k!^2`.
+    One that uses the length, such as n choose k, is refused.
   - A divisor has to simplify to one product, so `1/(2^k + 1)` is refused. The length can only be in
     its exponents.
 
