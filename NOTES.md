@@ -1,28 +1,29 @@
 # Notes
 
 ## Open questions about the spec
-- May the term use the sum's length, as nested loops do in `n - k`? It may, in polynomials and
-  exponents. `(n - k)!` and `1/(n - k)` are refused, since those need more than Gosper's algorithm.
-- May the term have other unknowns, as in `x^k`? It may not, since the answer would need cases such
-  as x = 1.
-- What is "the range", when its length is a variable? It's every index from the first on. So
-  `1/(k - 1000)` is reported as undefined, even though short sums of it have a value.
-- Is `3^2(k + 1)` as unclear as `3^2k`, which is refused? It's read as `9*(k + 1)`, just as
-  `k^2(k + 1)` is a product, and the report's first line shows that reading.
-- How short is a "short formula"? A gap between factors is multiplied out, so the sum of
-  `(k + 100)!/(k!*100!)` is a polynomial of degree 101, and not `(n + 101)!/(n!*101!) - 1`.
+- Which sizes are "only small"? Those that can't all be large at once. So `j = i to 1000` inside
+  `i = 1 to n` is refused, and so is `i = n to 10` by itself, though any negative n would do for it.
+- Which comes first, a wrong name in `--at` or a sum with no formula? An undefined or refused term is
+  reported first. Then a wrong `--at` is refused, even if the sum would have got a verdict.
 
 ## Rules that must always hold
-1. A formula that's printed equals my sum, for every length that it says it covers.
-2. No formula is printed until it has been checked as an exact identity, and every equation in its
-   proof is true.
+1. A formula that's printed equals my sum, for every length that it says it covers. For all sizes
+   that meet its conditions, it equals what running my loops would add up, and so does any value.
+2. No formula or value is printed until it has been checked as an exact identity, with every loop's
+   equations and the conditions. Every equation in its proof is true.
 3. If my term, as I typed it, is undefined anywhere in the range, I get no formula, even if the
-   trouble would cancel. I'm told where, or else which part of the term can't be handled.
+   trouble would cancel, in any loop. I'm told where, or else which part can't be handled.
 4. I'm told that there's no formula only if none of that kind exists, and I'm told which kind.
 5. A term that the command can't handle is refused. It's never misread, and never gets a verdict.
 6. Every ratio that I'm shown is true, and so is every reason that's given for a verdict.
 
 ## Other rules that a user would notice
+- The term may use the length in polynomials and exponents, but not in `(n - k)!` or `1/(n - k)`.
+  Only `--for` allows other unknowns, and even there `x^k` is refused.
+- The range is every index from the first on. So `1/(k - 1000)` is reported as undefined, even
+  though short sums of it have a value, and even with `--at`.
+- `3^2(k + 1)` is read as `9*(k + 1)`, and the report's first line shows that reading.
+- A gap between factors is multiplied out, so the sum of `(k + 100)!/(k!*100!)` is a polynomial.
 - A formula covers the empty sum too, unless that has a negative length.
 - If the term changes with the length, a verdict only rules out a formula that telescopes, and says
   so. A length that cancels, as in `1/k + n - n`, doesn't count.
@@ -37,3 +38,26 @@
   a report can't be written, as on a full disk, the command says so and exits with 101.
 - An exponent, a factorial or a gap between factors that would have to be worked out is refused
   above a billion, as is the multiple in `--to`. So is an expression that's nested 500 deep.
+
+### Loops, which are given by `--for`
+- A limit is an integer plus integer multiples of sizes and outer indexes. It may be typed in any
+  form that multiplies out to that, but can't name its own index or an inner one. A repeated index
+  is refused, and so is `--for` with `--from` or `--to`.
+- A single loop is answered just as `--from` and `--to` are, if they could give its range and would
+  pick its index. They'd pick k for the term `1`, so `1 --for 'i = 1 to n'` gets the report for loops.
+- Any other sum gets no verdict. Its term is made of polynomials, and powers of nonzero numbers with
+  exponents shaped like limits. A divisor with a letter has to be typed as a product of numbers and
+  such powers, and a factorial can't have a letter. Any other is refused and named, even if it cancels.
+- A part with no letter that's undefined, such as `1/0`, is reported with exit code 3.
+- The conditions keep each loop from ending more than one below its start whenever it's reached.
+  They allow all sizes at which every loop runs whenever it's reached, and none follows from the rest.
+- The outermost loop that leaves only small sizes, or none, is refused and named. That includes a
+  loop such as `i = 5 to 1`.
+- A letter that cancels, as c does in `i + c - c`, is still a size.
+- The report gives the sum, the formula, the sizes and the conditions, and then each loop's proof,
+  innermost first. With several sizes, a formula's shared factors are taken out.
+
+### Values, which are asked for by `--at`
+- Each size gets exactly one integer, which may be typed as `10^9`. A second `--at` adds to the first.
+- Only the value is printed, as an integer or a fraction in lowest terms. Values outside the
+  conditions are refused with the first condition that fails, even if the formula would be right.
