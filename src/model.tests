@@ -35,23 +35,28 @@ pub fn Exact.whole(self) -> Int? {
 // Returns none where the expression is undefined. The name n has the value `n`, and any other has
 // `k`.
 pub fn value(expression: Expression, k: Int, n: Int) -> Exact? {
+  value_at(expression, Map.of(expression.names(), name => (name, if name == "n" { n } else { k })))
+}
+
+pub fn value_at(expression: Expression, point: Map<Text, Int>) -> Exact? {
   match expression {
     :number(digits) => Exact { ..exact(1), top: digits.to_integer() }
-    :name(name) => exact(if name == "n" { n } else { k })
+    :name(name) => exact(point[name])
     :sum(parts) => {
       var total = exact(0)
-      for part in parts { total = total.plus(try value(part, k, n)) }
+      for part in parts { total = total.plus(try value_at(part, point)) }
       total
     }
     :product(factors) => {
       var total = exact(1)
-      for factor in factors { total = total.times(try value(factor, k, n)) }
+      for factor in factors { total = total.times(try value_at(factor, point)) }
       total
     }
-    :negative(inner) => (try value(inner, k, n)).times(exact(-1))
-    :reciprocal(inner) => (try value(inner, k, n)).flipped()
-    :power(base, exponent) => power(try value(base, k, n), try (try value(exponent, k, n)).whole())
-    :factorial(inner) => factorial(try (try value(inner, k, n)).whole())
+    :negative(inner) => (try value_at(inner, point)).times(exact(-1))
+    :reciprocal(inner) => (try value_at(inner, point)).flipped()
+    :power(base, exponent) =>
+      power(try value_at(base, point), try (try value_at(exponent, point)).whole())
+    :factorial(inner) => factorial(try (try value_at(inner, point)).whole())
   }
 }
 

@@ -19,6 +19,8 @@ pub fn Rational.of(numerator: Int, denominator: Int = 1) -> Rational {
   Rational(integer(numerator), integer(denominator))
 }
 
+pub fn Rational.whole(n: Integer) -> Rational { Rational { numerator: n, denominator: integer(1) } }
+
 pub fn Rational.is_zero(self) -> Bool { @numerator.is_zero() }
 pub fn Rational.is_one(self) -> Bool { @numerator == @denominator }
 
@@ -26,12 +28,16 @@ pub fn Rational.to_integer(self) -> Integer? {
   if @denominator == integer(1) { @numerator } else { none }
 }
 
-pub fn Rational.sub(self, other: Rational) -> Rational {
+pub fn Rational.neg(self) -> Rational { Rational { ..self, numerator: @numerator.neg() } }
+
+pub fn Rational.add(self, other: Rational) -> Rational {
   Rational(
-    @numerator.mul(other.denominator).sub(other.numerator.mul(@denominator)),
+    @numerator.mul(other.denominator).add(other.numerator.mul(@denominator)),
     @denominator.mul(other.denominator),
   )
 }
+
+pub fn Rational.sub(self, other: Rational) -> Rational { @add(other.neg()) }
 
 pub fn Rational.is_less(self, other: Rational) -> Bool { @sub(other).numerator.negative }
 
@@ -59,6 +65,18 @@ pub fn Rational.pow(self, exponent: Integer) -> Rational {
   Rational { numerator: @numerator.pow(count), denominator: @denominator.pow(count) }
 }
 
+// The greatest number that each of them is a whole multiple of, or 0 if they're all 0.
+pub fn common_measure(numbers: [Rational]) -> Rational {
+  var top = integer(0), bottom = integer(1)
+  for number in numbers {
+    top = integers.gcd(top, number.numerator)
+    bottom = bottom.mul(Rational(bottom, number.denominator).denominator)
+  }
+
+  Rational(top, bottom)
+}
+
+expect common_measure([Rational.of(4, 3), Rational.of(0), Rational.of(-2, 9)]) == Rational.of(2, 9)
 expect Rational.of(2, -4) == Rational.of(-1, 2) and Rational.of(0, -4) == Rational.of(0)
 expect Rational.of(1, 2).sub(Rational.of(1, 3)) == Rational.of(1, 6)
 expect Rational.of(-2, 3).pow(integer(-3)) == Rational.of(-27, 8)
