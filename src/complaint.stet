@@ -1,4 +1,5 @@
 // Words the reasons that a sum gets neither a formula nor a verdict.
+import ./evaluation
 import ./problem { Range, Refusal }
 import ./simplify { Undefined, Unsupported }
 
@@ -16,6 +17,19 @@ pub fn text(refusal: Refusal) -> Text {
     :two_indexes(one, another) => "the term uses both {one} and {another}, but it may only use one index and the variable in --to"
     :unsupported(found, range) => unsupported(found, range)
     :undefined(found, range) => undefined(found, range)
+  }
+}
+
+pub fn about_point(refusal: evaluation.Refusal) -> Text {
+  match refusal {
+    :malformed(item) =>
+      "--at has to give each size an integer, as in 'n = 10, m = 4', but it has '{item}'"
+    :repeated(size) => "--at gives {size} more than once"
+    :unknown(name, []) => "--at gives {name}, but the sum has no sizes"
+    :unknown(name, sizes) =>
+      "--at gives {name}, which isn't a size. It takes {sizes.map(size => "{size}").join(", ")}"
+    :missing(size) => "--at gives no value for {size}"
+    :outside(condition) => "the values in --at don't meet the formula's condition {condition}"
   }
 }
 

@@ -2,6 +2,7 @@ import cli
 import io
 import system { Stdout }
 import ./complaint
+import ./evaluation
 import ./integers
 import ./problem
 import ./report
@@ -13,11 +14,14 @@ import ./summation
 // It exits with 0 for a formula, 1 if there is none, 2 if it refuses and 3 for an undefined term.
 data Options {
   term: cli.AnyText,
-  from: cli.AnyText?,  // the first value of the index, an integer (default 1)
-  to: cli.AnyText?,    // the last value, such as n - 1 or 2*n (default n)
+  from: cli.AnyText?,     // the first value of the index, an integer (default 1)
+  to: cli.AnyText?,       // the last value, such as n - 1 or 2*n (default n)
+  at: List<cli.AnyText>,  // print only the value at these sizes, such as 'n = 10, m = 4'
 }
 
-Options is cli.Cli { term as "TERM", from as "--from FIRST", to as "--to LAST" }
+Options is cli.Cli {
+  term as "TERM", from as "--from FIRST", to as "--to LAST", at as "--at SIZES"
+}
 
 table Exit   | code: u8 {
   formula    | 0
@@ -31,10 +35,10 @@ fn answer(options: Options) -> Exit {
   // A term that's refused or undefined gets neither a formula nor a verdict.
   claim if fails { Console.print never called }
 
-  // All that's printed is a report, which has to have passed its check.
+  // All that's printed is a report or a value, which has to have passed its check.
   claim never uses Stdout except [Console.print]
   claim before Console.print(text) {
-    report.formula returned text or report.no_formula returned text
+    report.formula returned text or report.value returned text or report.no_formula returned text
   }
 
   sum = problem.read(
@@ -42,9 +46,16 @@ fn answer(options: Options) -> Exit {
     options.from?.text() else "1",
     options.to?.text() else "n",
   )
+  point = evaluation.read(options.at.map(text => text.text()), sum.sizes())
   match summation.solve(sum) {
     :formula(found) => {
-      Console.print(report.formula(sum, found))
+      Console.print(
+        if point is some(sizes) {
+          report.value(sum, found, sizes)
+        } else {
+          report.formula(sum, found)
+        }
+      )
       :formula
     }
     :no_formula(verdict) => {
@@ -70,6 +81,7 @@ fn main() -> u8 {
         if refusal is :undefined(_, _) { :undefined } else { :refused },
         complaint.text(refusal),
       )
+      evaluation.Refusal(refusal) => complain(:refused, complaint.about_point(refusal))
       integers.TooLarge(_) => complain(:refused, complaint.too_large)
     }
   }

@@ -190,3 +190,39 @@ test "a gap that's too large to check is refused" with scenarios {
     expect_refused("'n*(k + 10^10)! + k!'", "too large to compute")
   })
 }
+
+fn expect_value(arguments: Str, value: Str) {
+  expect run_command(arguments) == CommandResult { stdout: "{value}\n" }
+}
+
+test "--at prints just the exact value" with scenarios {
+  with_tool(() => {
+    expect_value("'k*k!' --at 'n = 20'", "51090942171709439999")
+    expect_value("'-k/2' --from 3 --to 2m --at m=2", "-7/2")
+    expect_value("'1/(k(k + 1))' --at 'n = 10^20'", "100000000000000000000/100000000000000000001")
+    expect_value("'(-1)^k' --at 'n = 10^20 + 1'", "-1")
+    expect_value("k --from -5 --at 'n = -4'", "-9")
+    expect_value("k --at 'n = 0'", "0")
+  })
+}
+
+test "--at takes one integer for each size, inside the conditions" with scenarios {
+  with_tool(() => {
+    expect_refused("k --at ''", "no value for n")
+    expect_refused("k --at 'n = 1, n = 1'", "gives n more than once")
+    expect_refused("k --at 'n = 1' --at 'n = 2'", "gives n more than once")
+    expect_refused("k --at 'n = 1, k = 2'", "gives k, which isn't a size. It takes n")
+    expect_refused("k --from 5 --at 'n = 3'", "condition n >= 4")
+    expect_refused("2^k --at 'n = 10^10'", "too large to compute")
+    for item in ["10", "n =", "n = 1.5", "n = 1/0", "n = n - n", "nn = 1", "n = 1,000", "n = 1,"] {
+      expect_refused("k --at '{item}'", "--at has to give each size an integer")
+    }
+  })
+}
+
+test "--at changes nothing for a sum with no formula" with scenarios {
+  with_tool(() => {
+    term = each("1/k", "n/k", "'(k - 5)/(k - 5)'", "k^k")
+    expect run_command("{term} --at 'n = 3'") == run_command(term)
+  })
+}

@@ -4,6 +4,7 @@ import scan
 import ./expression { Expression }
 import ./hypergeometric { Combination, Weight }
 import ./integers { Count, integer }
+import ./letters { Letter }
 import ./notation
 import ./parser
 import ./polynomial { Polynomial }
@@ -49,6 +50,8 @@ pub type Problem {
   pub readonly term: Combination,
   pub readonly range: Range,
 }
+
+pub fn Problem.sizes(self) -> List<Letter> { letters.named_in(:name(@range.length)) }
 
 pub fn Problem.depends_on_length(self) -> Bool {
   @term.terms.any(part => part.weight != Weight.one())

@@ -28,7 +28,7 @@ pub fn Rational.to_integer(self) -> Integer? {
   if @denominator == integer(1) { @numerator } else { none }
 }
 
-pub fn Rational.neg(self) -> Rational { Rational { ..self, numerator: @numerator.neg() } }
+pub fn Rational.neg(take self) -> Rational { Rational { ..self, numerator: @numerator.neg() } }
 
 pub fn Rational.add(self, other: Rational) -> Rational {
   Rational(
@@ -63,6 +63,12 @@ pub fn Rational.pow(self, exponent: Integer) -> Rational {
 
   count = integers.to_count(exponent)
   Rational { numerator: @numerator.pow(count), denominator: @denominator.pow(count) }
+}
+
+pub Rational is Shown {
+  fn text(self) -> Text {
+    if @to_integer() is some(whole) { "{whole}" } else { "{@numerator}/{@denominator}" }
+  }
 }
 
 // The greatest number that each of them is a whole multiple of, or 0 if they're all 0.

@@ -1,4 +1,6 @@
 // Words each answer for the user. The algebra in it has all been written out and checked already.
+import ./condition { Condition }
+import ./evaluation { Point }
 import ./problem { Problem }
 import ./proof { Proof }
 import ./verdict { Kind, Verdict }
@@ -26,6 +28,13 @@ pub fn formula(problem: Problem, found: Proof) -> Text {
 
     Each equation in the proof was checked as an exact identity.
     """
+}
+
+pub fn value(problem: Problem, found: Proof, point: Point) -> Text {
+  proved require proof.holds(problem, found) returns true
+
+  least = problem.range.formula_scope().start
+  "{point.value(found.formula, [Condition { greater: problem.range.length, lesser: "{least}" }])}"
 }
 
 fn title(problem: Problem) -> Text {
