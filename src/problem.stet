@@ -67,7 +67,17 @@ pub type Refusal =
 
 pub fn read(term_text: Str, start_text: Str, end_text: Str) -> Problem {
   written = parse("the term", term_text)
-  range = read_range(written, parse("--from", start_text), parse("--to", end_text))
+  examine(written, read_range(written, parse("--from", start_text), parse("--to", end_text)))
+}
+
+// Returns none if `read` would refuse the range, or would pick another index.
+pub fn read_with_index(term_text: Str, index: Str, start: Expression, end: Expression) -> Problem? {
+  written = parse("the term", term_text)
+  range = read_range(written, start, end) catch _ { return none }
+  if range.index == index { examine(written, range) } else { none }
+}
+
+fn examine(written: Expression, range: Range) -> Problem {
   term = simplify.simplify(written, range.term_scope()) catch e {
     match e {
       simplify.Undefined(found) => fail Refusal.undefined(found, range)
@@ -79,7 +89,7 @@ pub fn read(term_text: Str, start_text: Str, end_text: Str) -> Problem {
   Problem { written, term, range }
 }
 
-fn parse(what: Str, text: Str) -> Expression {
+pub fn parse(what: Str, text: Str) -> Expression {
   parser.parse(text) catch error { fail Refusal.unreadable(what, text, error) }
 }
 

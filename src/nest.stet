@@ -1,0 +1,93 @@
+// The nested loops that the user asked about.
+import ./affine { Affine }
+import ./expansion
+import ./expression { Expression }
+import ./letters { Letter }
+import ./multivariate { Multivariate }
+import ./problem { Problem }
+
+// The index runs from `first` to `last`, which use only sizes and outer indexes.
+pub data Loop { index: Letter, first: Affine, last: Affine, typed: Text }
+
+// How many times the loop runs, unless that's negative.
+pub fn Loop.count(self) -> Affine { @last.sub(@first).add_int(1) }
+
+// Only `read` makes one, so the term is defined everywhere. The outermost loop comes first.
+pub type Nest {
+  pub readonly written: Expression,
+  pub readonly term: Multivariate,
+  pub readonly loops: List<Loop>,
+  pub readonly sizes: List<Letter>,
+}
+
+pub type Refusal =
+  | malformed(typed: Text)
+  | repeated_index(Letter)
+  | bad_limit(typed: Text, limit: Expression)
+  | inner_index(typed: Text, Letter)
+
+// Returns none unless there's one loop, and --from and --to could give its sum with its index.
+pub fn read_as_range(term_text: Str, loop_texts: [Text]) -> Problem? {
+  [only] = loop_texts else return none
+  header = read_header(only)
+  problem.read_with_index(term_text, "{header.index}", header.first, header.last)
+}
+
+pub fn read(term_text: Str, loop_texts: [Text]) -> Nest {
+  written = problem.parse("the term", term_text)
+  headers = loop_texts.map(text => read_header(text))
+  indexes = headers.map(header => header.index)
+  for depth, index in indexes {
+    if indexes[..depth].has(index) { fail Refusal.repeated_index(index) }
+  }
+
+  var loops = List<Loop>()
+  for depth, header in headers {
+    loops.push(Loop {
+      index: header.index,
+      first: read_limit(header.first, indexes[depth..], header.typed),
+      last: read_limit(header.last, indexes[depth..], header.typed),
+      typed: header.typed,
+    })
+  }
+
+  everything = Expression.sum([written] + headers.flat_map(header => [header.first, header.last]))
+  sizes = letters.named_in(everything).filter(letter => not indexes.has(letter)).sorted()
+  Nest { written, term: expansion.expand(written), loops, sizes }
+}
+
+// A loop whose limits haven't been examined.
+type Header { index: Letter, first: Expression, last: Expression, typed: Text }
+
+fn read_header(text: Str) -> Header {
+  typed = text.trim()
+  (name, some(limits)) = typed.cut('=') else fail Refusal.malformed(typed)
+  index = letters.of(name.trim()) else fail Refusal.malformed(typed)
+  (first, last) = cut_at_to(limits) else fail Refusal.malformed(typed)
+  Header {
+    index,
+    first: problem.parse("the start of the loop over {index}", first.trim()),
+    last: problem.parse("the end of the loop over {index}", last.trim()),
+    typed,
+  }
+}
+
+// `to` has to be a word of its own, so that `1 too` isn't read as `1 to o`.
+fn cut_at_to(limits: Str) -> (Str, Str)? {
+  (before, rest) = limits.cut_text("to")
+  after = try rest
+  if [before.last_bytes(1), after.first_bytes(1)].any(next => letters.of(next) is not none) {
+    return none
+  }
+
+  (before, after)
+}
+
+// `unset` are the indexes that have no value yet when the limit is worked out.
+fn read_limit(limit: Expression, unset: [Letter], typed: Str) -> Affine {
+  if letters.named_in(limit).first_where(letter => unset.has(letter)) is some(index) {
+    fail Refusal.inner_index(typed, index)
+  }
+
+  expansion.to_affine(limit) else fail Refusal.bad_limit(typed, limit)
+}
