@@ -1,0 +1,20 @@
+// A reason why one value can't be negative when certain others, the facts, aren't.
+import big { Integer }
+import ./affine { Affine }
+import ./integers { integer }
+
+// Says that scale*target = weights[0]*facts[0] + weights[1]*facts[1] + ... + rest. With a scale of
+// 0 and a positive rest, it says that the facts contradict each other.
+pub data Bound { scale: Integer, weights: List<Integer>, rest: Integer }
+
+// A rest above -scale is enough, since the target is an integer.
+pub fn Bound.shows(self, target: Affine, facts: [Affine]) -> Bool {
+  if @weights.size != facts.size or @scale.sign() < 0 { return false }
+  var total = Affine.constant(@rest)
+  for at, weight in @weights {
+    if weight.sign() < 0 { return false }
+    total = total.add_multiple(weight, facts[at])
+  }
+
+  total == Affine.constant(integer(0)).add_multiple(@scale, target) and @rest.add(@scale).sign() > 0
+}
