@@ -58,6 +58,17 @@ pub fn Affine.add_multiple(self, factor: Integer, other: Affine) -> Affine {
 pub fn Affine.sub(self, other: Affine) -> Affine { @add_multiple(integer(-1), other) }
 pub fn Affine.add_int(self, n: Int) -> Affine { Affine { ..self, offset: @offset.add_int(n) } }
 
+// Divides out the slopes' common factor, and keeps the integer points where it's negative.
+pub fn Affine.tightened(self) -> Affine {
+  var common = integer(0)
+  for slope in @slopes { common = integers.gcd(common, slope) }
+  if common.is_zero() { return self }
+  Affine {
+    slopes: @slopes.map(slope => integers.cancel(slope, common)),
+    offset: integers.floor_quotient(@offset, common),
+  }
+}
+
 pub fn Affine.to_multivariate(self) -> Multivariate {
   var value = Multivariate.constant(Rational.whole(@offset))
   for letter in @letters() {

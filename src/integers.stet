@@ -43,6 +43,11 @@ pub fn cancel(dividend: Integer, factor: Integer) -> Integer {
   exact_quotient(dividend, factor) else panic("only a factor is canceled")
 }
 
+pub fn floor_quotient(dividend: Integer, divisor: Integer) -> Integer {
+  division = dividend.div_rem_floor(divisor) else panic("the divisor isn't 0")
+  division.quotient
+}
+
 pub fn factorial(n: Integer) -> Integer {
   require not n.negative
 

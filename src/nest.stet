@@ -12,6 +12,11 @@ pub data Loop { index: Letter, first: Affine, last: Affine, typed: Text }
 // How many times the loop runs, unless that's negative.
 pub fn Loop.count(self) -> Affine { @last.sub(@first).add_int(1) }
 
+// What can't be negative inside the loop.
+pub fn Loop.margins(self) -> List<Affine> {
+  [Affine.of(@index).sub(@first), @last.sub(Affine.of(@index))]
+}
+
 // Only `read` makes one, so the term is defined everywhere. The outermost loop comes first.
 pub type Nest {
   pub readonly written: Expression,

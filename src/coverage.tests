@@ -1,0 +1,67 @@
+import random
+import ./expansion
+import ./loops
+import ./parser
+
+fn expect_conditions(typed: [Text], margins: [Str]) {
+  expected = margins.filter_map(text => expansion.to_affine(parser.parse(text)))
+  expect conditions(nest.read("1", typed)) == expected
+}
+
+test "each loop adds at most one condition, and none is repeated" {
+  expect_conditions(["k = 1 to n", "j = k to n", "i = k to m"], ["n", "m - n + 1"])
+  expect_conditions(["i = 1 to n", "j = 1 to m", "k = 1 to n"], ["n", "m"])
+  expect_conditions(["i = 1 to n", "j = 3 to n"], ["n - 2"])
+  expect_conditions(["i = -n to n", "j = 2i to m"], ["n", "m - 2n + 1"])
+  expect_conditions(["i = 1 to n", "j = i to m", "k = j to n"], ["n", "m - n + 1", "n - m + 1"])
+  expect_conditions(["i = 1 to 5", "j = n to n + i"], [])
+}
+
+test "a loop may end one below its start" {
+  expect_conditions(["i = 1 to n", "j = i + 1 to n"], ["n"])
+  expect_conditions(["i = 1 to n", "j = i + 1 to n", "k = j + 1 to n"], ["n"])
+  expect_conditions(["i = 1 to n", "j = 1 to n - 1"], ["n"])
+}
+
+test "only the passes that reach a loop count" {
+  expect_conditions(["i = 1 to n", "j = i + 1 to n", "k = i + 2 to n"], ["n"])
+  expect_conditions(["i = 1 to n", "j = i + 1 to n", "k = i + 1 to m"], ["n", "m - n + 1"])
+  expect_conditions(["i = 1 to n", "j = i + 1 to i", "k = 9 to 1"], ["n"])
+}
+
+test "a loop that leaves only small sizes, or none, is named" {
+  typed = each("j = 2i to n", "j = i + 2 to n", "j = i to 1000", "j = 5 to 1", "j = m to 3")
+  expect conditions(nest.read("1", ["i = 1 to n", typed, "k = 1 to p"])) fails TooNarrow { typed }
+}
+
+test "conditions that only clash together name the later loop" {
+  typed = each("k = 2j to n", "k = j + 3 to n")
+  clashing = nest.read("1", ["i = 1 to n", "j = 1 to m", "l = i + 1 to m", typed])
+  expect conditions(clashing) fails TooNarrow { typed }
+}
+
+fn is_met(margin: Affine, point: Map<Text, Int>) -> Bool {
+  var total = margin.offset
+  for size in margin.letters() {
+    total = total.add(margin.slope(size).mul_int(point["{size}"]))
+  }
+
+  not total.negative
+}
+
+test "no count is negative inside the conditions, and some loop is empty outside them" (seed: Int) {
+  var rng = random.new(seed)
+  typed = loops.draw(edit rng)
+  found = conditions(nest.read("1", typed.map(each => each.text()))) catch TooNarrow { .. } {
+    return
+  }
+
+  for point in loops.points(-1, 2) {
+    least_count = loops.run("1", typed, point).least_count
+    expect if found.all(margin => is_met(margin, point)) {
+      least_count >= 0
+    } else {
+      least_count <= 0
+    }
+  }
+}

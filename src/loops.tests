@@ -1,0 +1,65 @@
+// Runs loops one pass at a time, as a program would, from the texts that were typed. It also draws
+// loops and terms at random.
+import random
+import ./model { Exact }
+import ./parser
+
+pub data Typed { index: Text, first: Text, last: Text }
+
+pub fn Typed.text(self) -> Text { "{@index} = {@first} to {@last}" }
+
+// `least_count` is the least `last - first + 1` of any loop that was reached.
+pub data Run { total: Exact, least_count: Int }
+
+pub fn value(text: Str, point: Map<Text, Int>) -> Exact {
+  model.value_at(parser.parse(text), point) else panic("{text} is undefined")
+}
+
+pub fn whole(text: Str, point: Map<Text, Int>) -> Int {
+  value(text, point).whole() else panic("{text} isn't an integer")
+}
+
+pub fn run(term: Str, loops: [Typed], take point: Map<Text, Int>) -> Run {
+  outer = loops.first() else return Run { total: value(term, point), least_count: Int.max_value() }
+  (first, last) = (whole(outer.first, point), whole(outer.last, point))
+  var done = Run { total: model.exact(0), least_count: last - first + 1 }
+  for index in first..=last {
+    point[outer.index] = index
+    inner = run(term, loops[1..], point)
+    done.total = done.total.plus(inner.total)
+    done.least_count = min(done.least_count, inner.least_count)
+  }
+
+  done
+}
+
+// The sizes that are drawn are m and n. This gives each pair from `low` to `high`.
+pub fn points(low: Int, high: Int) -> List<Map<Text, Int>> {
+  var all = List<Map<Text, Int>>()
+  for m in low..=high {
+    for n in low..=high { all.push(Map.of_pairs([("m", m), ("n", n)])) }
+  }
+
+  all
+}
+
+const names: List<Text> = ["m", "n", "i", "j", "k"]
+
+pub fn draw(edit rng: random.Rng) -> List<Typed> {
+  List.filled_by(1 + rng.below(3), depth => Typed {
+    index: names[depth + 2],
+    first: draw_limit(edit rng, names[2..depth + 2], names[..2]),
+    last: draw_limit(edit rng, names[..2], names[..depth + 2]),
+  })
+}
+
+// Most limits are like those of real loops, so that few are refused.
+fn draw_limit(edit rng: random.Rng, usual: [Text], rare: [Text]) -> Text {
+  var text = "{rng.below(4) - 1}"
+  if rng.below(4) > 0 and rng.choice(usual) is some(name) { text.add(" + {name}") }
+  if rng.below(3) == 0 and rng.choice(rare) is some(name) {
+    text.add(" + {rng.below(5) - 2}*{name}")
+  }
+
+  text
+}
