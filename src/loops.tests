@@ -63,3 +63,16 @@ fn draw_limit(edit rng: random.Rng, usual: [Text], rare: [Text]) -> Text {
 
   text
 }
+
+// The term uses the sizes, and the indexes of the first `loop_count` loops.
+pub fn draw_term(edit rng: random.Rng, loop_count: Size, depth: Int = 2) -> Text {
+  in_scope = names[..loop_count + 2]
+  linear = draw_limit(edit rng, in_scope, in_scope)
+  base = ["2", "2", "3", "(-1)", "(-2/3)", "0.5"][rng.below(6)]
+  if depth == 0 {
+    return if rng.below(3) == 0 { "{base}^({linear})" } else { "({linear})" }
+  }
+
+  (a, b) = (draw_term(edit rng, loop_count, depth - 1), draw_term(edit rng, loop_count, depth - 1))
+  ["({a} + {b})", "({a} - {b})", "{a}*{b}", "{a}/{base}^({linear})", a][rng.below(5)]
+}

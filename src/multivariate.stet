@@ -44,7 +44,15 @@ pub fn Monomial.without(self, letter: Letter) -> Monomial {
   }
 }
 
-fn Monomial.mul(self, other: Monomial) -> Monomial {
+// The divisor's degrees mustn't be higher.
+pub fn Monomial.divided_by(self, divisor: Monomial) -> Monomial {
+  lowered = @degrees.map(((letter, degree)) => (letter, Count(degree - divisor.degree(letter))))
+  Monomial { degrees: lowered.filter(each => each.1 != 0), bases: @bases }.mul(Monomial {
+    bases: divisor.bases.map(((letter, base)) => (letter, base.reciprocal())),
+  })
+}
+
+pub fn Monomial.mul(self, other: Monomial) -> Monomial {
   var degrees = copy @degrees, bases = copy @bases
   for (letter, degree) in other.degrees {
     at = degrees.partition_point(each => each.0 < letter)
@@ -103,6 +111,18 @@ pub fn Multivariate.letters(self) -> List<Letter> {
   }
 
   found.keys().sorted()
+}
+
+pub fn Multivariate.degree(self, letter: Letter) -> Count {
+  var highest: Count = 0
+  for monomial, _ in @terms { highest = max(highest, monomial.degree(letter)) }
+  highest
+}
+
+// The terms that have the highest degree in the letter.
+pub fn Multivariate.leading_part(self, letter: Letter) -> Multivariate {
+  highest = @degree(letter)
+  Multivariate { terms: @terms.filter((monomial, _) => monomial.degree(letter) == highest) }
 }
 
 // Adds one term.
@@ -164,6 +184,5 @@ pub fn Multivariate.pow(self, exponent: Count) -> Multivariate {
 // Returns none unless this is a number other than 0, perhaps times powers such as 2^j.
 pub fn Multivariate.reciprocal(self) -> Multivariate? {
   if @terms.size != 1 or not @terms.key_at(0).degrees.is_empty() { return none }
-  bases = @terms.key_at(0).bases.map(((letter, base)) => (letter, base.reciprocal()))
-  Multivariate.term(@terms.value_at(0).reciprocal(), Monomial { bases })
+  Multivariate.term(@terms.value_at(0).reciprocal(), Monomial.one().divided_by(@terms.key_at(0)))
 }

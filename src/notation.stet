@@ -1,10 +1,16 @@
 // Writes values out as a person would: factored, and with (k + 1)! in place of (k + 1)*k!.
+part notation_several
+
 import big { Integer }
+import ./affine { Affine }
 import ./common_factor
 import ./expression { Expression }
+import ./factoring
 import ./fraction { Fraction }
 import ./hypergeometric { Combination, Term }
 import ./integers { integer }
+import ./letters { Letter }
+import ./multivariate { Monomial, Multivariate }
 import ./polynomial { Polynomial }
 import ./rational { Rational }
 import ./roots

@@ -1,3 +1,6 @@
+import random
+import ./expansion
+import ./loops
 import ./model { Piece, Small }
 import ./parser
 
@@ -45,4 +48,38 @@ test "what's written has the same value" (left: List<Piece>, right: List<Piece>,
     expected = model.value(parser.parse(text), k, 3) else panic("the term is defined")
     expect model.value(written, k, 3) is some(found) and found.equals(expected)
   }
+}
+
+fn rewritten_freely(text: Str, hints: [Str] = []) -> Text {
+  likely = hints.filter_map(hint => expansion.to_affine(parser.parse(hint)))
+  "{write_multivariate(expansion.expand(parser.parse(text)), likely)}"
+}
+
+test "a value in one letter is written as usual" {
+  expect rewritten_freely("n^2/2 - n/2") == "n*(n - 1)/2"
+  expect rewritten_freely("2*2^h - h - 2") == "2^(h + 1) - (h + 2)"
+  expect rewritten_freely("n - n") == "0" and rewritten_freely("-14/4") == "-7/2"
+}
+
+test "with several letters, shared factors are taken out" {
+  expect rewritten_freely("p*n*m") == "m*n*p"
+  expect rewritten_freely("(n^2 + n)(m^2 + m)/4") == "m*n*(m + 1)*(n + 1)/4"
+  expect rewritten_freely("m*n - n^2/2 + n/2") == "n*(2*m - n + 1)/2"
+  expect rewritten_freely("-2a - 4b") == "-2*(a + 2*b)"
+  expect rewritten_freely("c*2^(n + 1) - 2c") == "2*c*(2^n - 1)"
+  expect rewritten_freely("4a*2^m/3^n + 4b*2^m/3^n") == "(a + b)*2^(m + 2)/3^n"
+  expect rewritten_freely("(n + 1)*(m*2^n - 3^n + m)") == "(n + 1)*(m*2^n - 3^n + m)"
+  expect rewritten_freely("m*(1 - n)") == "-m*(n - 1)"
+}
+
+test "a hint is taken out as often as it divides" {
+  expect rewritten_freely("(b - a + 1)^2*(a + b)/2", ["a - c", "2b - 2a + 2"])
+    == "(b - a + 1)^2*(a + b)/2"
+}
+
+test "whatever is written reads back as the same value" (seed: Int) {
+  var rng = random.new(seed)
+  value = expansion.expand(parser.parse(loops.draw_term(edit rng, 3)))
+  hints = [Affine.of('n').sub(Affine.of('m')), Affine.of('i').sub(Affine.of('n')).add_int(1)]
+  expect expansion.expand(parser.parse("{write_multivariate(value, hints)}")) == value
 }
