@@ -55,6 +55,10 @@ pub fn Affine.add_multiple(self, factor: Integer, other: Affine) -> Affine {
   }
 }
 
+pub fn Affine.scale(self, factor: Integer) -> Affine {
+  Affine.constant(integer(0)).add_multiple(factor, self)
+}
+
 pub fn Affine.sub(self, other: Affine) -> Affine { @add_multiple(integer(-1), other) }
 pub fn Affine.add_int(self, n: Int) -> Affine { Affine { ..self, offset: @offset.add_int(n) } }
 

@@ -16,5 +16,5 @@ pub fn Bound.shows(self, target: Affine, facts: [Affine]) -> Bool {
     total = total.add_multiple(weight, facts[at])
   }
 
-  total == Affine.constant(integer(0)).add_multiple(@scale, target) and @rest.add(@scale).sign() > 0
+  total == target.scale(@scale) and @rest.add(@scale).sign() > 0
 }

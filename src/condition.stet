@@ -1,7 +1,34 @@
 // A condition on the sizes, as it's printed.
+import ./affine { Affine }
+import ./expansion
+import ./integers { integer }
+import ./notation
+import ./parser
 
 pub data Condition { greater: Text, lesser: Text }
 
 pub Condition is Shown {
   fn text(self) -> Text { "{@greater} >= {@lesser}" }
 }
+
+// Says that the margin isn't negative, with the sizes that raise it on the left.
+pub fn write(margin: Affine) -> Condition {
+  var greater = Affine.constant(integer(0))
+  for size in margin.letters().filter(each => not margin.slope(each).negative) {
+    greater = greater.add_multiple(margin.slope(size), Affine.of(size))
+  }
+
+  Condition {
+    greater: "{notation.write_affine(greater)}",
+    lesser: "{notation.write_affine(greater.sub(margin))}",
+  }
+}
+
+// Reads the condition back, as a value that mustn't be negative.
+pub fn Condition.margin(self) -> Affine? {
+  (try expansion.to_affine(parser.parse(@greater))).sub(
+    try expansion.to_affine(parser.parse(@lesser))
+  )
+}
+
+expect "{write(Affine.of('m').sub(Affine.of('n')).add_int(1))}" == "m >= n - 1"

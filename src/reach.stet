@@ -1,0 +1,70 @@
+// The part of a loop's proof that shows why the conditions suffice for it: whenever the loop is
+// reached, it ends at most one below its start.
+import big { Integer }
+import ./affine { Affine }
+import ./bound { Bound }
+import ./expansion
+import ./expression { Expression }
+import ./integers { integer }
+import ./nest { Loop }
+import ./notation
+import ./parser
+import ./simplex
+
+// The texts are those that get printed.
+pub data Reach {
+  bound: Bound,
+  margins: List<Text>,  // the facts: one for each condition, and then two for each outer loop
+  scaled_count: Text,   // the bound's scale times the loop's count
+  addends: Text,        // the same, as multiples of the margins plus the bound's rest
+}
+
+pub fn write(inner: Loop, outer: [Loop], conditions: [Affine]) -> Reach {
+  (count, facts) = (inner.count(), facts_inside(outer, conditions))
+  bound = plainest_bound(count, facts, conditions.size)
+  margins = facts.map(fact => notation.write_affine(fact))
+  var addends = List<Expression>()
+  for at, weight in bound.weights {
+    if not weight.is_zero() { addends.push(times(weight, margins[at])) }
+  }
+
+  if not bound.rest.is_zero() { addends.push(expression.of_integer(bound.rest)) }
+  Reach {
+    bound,
+    margins: margins.map(margin => "{margin}"),
+    scaled_count: "{notation.write_affine(count.scale(bound.scale))}",
+    addends: "{expression.sum_of(addends)}",
+  }
+}
+
+// The conditions come first among the facts, and are used alone if they're enough.
+fn plainest_bound(count: Affine, facts: [Affine], condition_count: Size) -> Bound {
+  if simplex.lower_bound(count, facts[..condition_count]) is some(found) {
+    unused = List.filled(facts.size - condition_count, integer(0))
+    padded = Bound { ..found, weights: found.weights + unused }
+    if padded.shows(count, facts) { return padded }
+  }
+
+  simplex.lower_bound(count, facts) else panic("the conditions were chosen to give a bound")
+}
+
+fn times(weight: Integer, margin: Expression) -> Expression {
+  if weight == integer(1) { margin } else { :product([expression.of_integer(weight), margin]) }
+}
+
+fn facts_inside(outer: [Loop], conditions: [Affine]) -> List<Affine> {
+  conditions + outer.flat_map(each => each.margins())
+}
+
+// It takes nothing from the simplex method.
+pub fn holds(inner: Loop, outer: [Loop], conditions: [Affine], reach: Reach) -> Bool {
+  (count, facts) = (inner.count(), facts_inside(outer, conditions))
+  reach.bound.shows(count, facts)
+    and reach.margins.size == facts.size
+    and reach.margins.filter_map(read) == facts
+    and [reach.scaled_count, reach.addends].all(
+      text => read(text) == count.scale(reach.bound.scale)
+    )
+}
+
+fn read(text: Text) -> Affine? { expansion.to_affine(parser.parse(text)) }

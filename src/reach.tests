@@ -1,0 +1,32 @@
+import ./nest { Nest }
+
+fn triangle() -> Nest { nest.read("1", ["k = 1 to n", "i = k to m"]) }
+
+fn conditions(texts: [Text]) -> List<Affine> { texts.filter_map(read) }
+
+fn passes(reach: Reach, margins: [Text] = ["n", "m - n + 1"]) -> Bool {
+  holds(triangle().loops[1], triangle().loops[..1], conditions(margins), reach)
+}
+
+fn good() -> Reach {
+  write(triangle().loops[1], triangle().loops[..1], conditions(["n", "m - n + 1"]))
+}
+
+test "a count is written as a sum of what can't be negative" {
+  expect good().margins == ["n", "m - n + 1", "k - 1", "n - k"]
+  expect good().scaled_count == "m - k + 1" and good().addends == "(m - n + 1) + (n - k)"
+  expect passes(good())
+}
+
+test "a mistake in any one line fails the check" {
+  expect not passes(Reach { ..good(), scaled_count: "m - k" })
+  expect not passes(Reach { ..good(), addends: "(m - n + 1) + (n - k) + 1" })
+  expect not passes(Reach { ..good(), margins: ["n", "m - n + 1", "k - 1", "n - k + 1"] })
+  expect not passes(Reach { ..good(), margins: good().margins + ["1/k"] })
+  expect not passes(Reach { ..good(), bound: Bound { ..good().bound, rest: integer(1) } })
+}
+
+test "conditions that allow too much fail the check" {
+  loose: List<Text> = ["n", "m - n + 2"]
+  expect not passes(write(triangle().loops[1], triangle().loops[..1], conditions(loose)), loose)
+}
