@@ -1,7 +1,10 @@
 // Finds a sum's formula, or the reason that it has none.
+import ./coverage
 import ./gosper
 import ./hypergeometric { Combination, Term }
 import ./integers { integer }
+import ./nest { Nest }
+import ./nest_proof { NestProof }
 import ./problem { Problem }
 import ./proof { Proof }
 import ./verdict { Verdict }
@@ -40,4 +43,16 @@ pub fn solve(problem: Problem) -> Answer {
   }
 
   :formula(candidate)
+}
+
+// Fails with TooNarrow if a loop leaves only small sizes. Otherwise there's always a formula.
+pub fn solve_nest(nest: Nest) -> NestProof {
+  claim if succeeds { nest_proof.holds(nest, result) returns true }
+
+  candidate = nest_proof.write(nest, coverage.conditions(nest))
+  if not nest_proof.holds(nest, candidate) {
+    panic("a formula failed its check, so it wasn't printed")
+  }
+
+  candidate
 }

@@ -1,3 +1,5 @@
+import random
+import ./loops
 import ./model { Exact, Piece, Small }
 import ./nested
 import ./parser
@@ -125,4 +127,21 @@ test "factors that are far apart get an answer, or are refused as too large" {
   (near, far) = (each(shapes).replace("#", "k"), each(shapes).replace("#", "(k + 10^10)"))
   term = "{each("1", "n", "2^n", "(-1)^k")}*{far} {each("+", "*")} {near}"
   _ = formula(term, to: each("n", "2n - 10^10")) catch e { expect e is integers.TooLarge(_) }
+}
+
+test "wherever its conditions hold, a formula is what the loops add up" (seed: Int) {
+  var rng = random.new(seed)
+  typed = loops.draw(edit rng)
+  term = loops.draw_term(edit rng, typed.size, depth: 1)
+  found = solve_nest(nest.read(term, typed.map(each => each.text()))) catch coverage.TooNarrow(_) {
+    return
+  }
+
+  for point in loops.points(-1, 2) {
+    if found.conditions.all(
+      each => loops.whole(each.greater, point) >= loops.whole(each.lesser, point)
+    ) {
+      expect loops.value(found.formula, point).equals(loops.run(term, typed, point).total)
+    }
+  }
 }

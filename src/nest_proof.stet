@@ -1,0 +1,112 @@
+// A formula for nested loops with a proof for each, and the check that it has to pass before it's
+// shown.
+import scan { ParseError }
+import ./affine { Affine }
+import ./condition { Condition }
+import ./expansion { Trouble, expand }
+import ./expression { Expression }
+import ./multivariate { Multivariate }
+import ./nest { Loop, Nest }
+import ./notation
+import ./parser
+import ./reach { Reach }
+import ./telescoping
+
+// These are the very texts that get printed. The proofs are in the loops' order, outermost first.
+pub data NestProof { formula: Text, conditions: List<Condition>, loops: List<LoopProof> }
+
+pub data LoopProof {
+  reach: Reach,
+  term: Text,         // what one pass adds
+  partial_sum: Text,  // S(j), the sum up to j
+  base: Text,         // S just before the start, which is 0
+  difference: Text,   // S(j) - S(j - 1), which is the term
+  whole_sum: Text,    // S at the end, before it's tidied into the next loop's term or the formula
+}
+
+// What the loop at this depth adds up to.
+pub fn NestProof.total(self, depth: Size) -> Str {
+  if depth == 0 { @formula } else { @loops[depth - 1].term }
+}
+
+// `margins` are the conditions, as values that mustn't be negative.
+pub fn write(nest: Nest, margins: [Affine]) -> NestProof {
+  var total = nest.term, proofs = List<LoopProof>()
+
+  // A sum is 0 where it has no terms, so a loop's count is often a factor.
+  var counts = List<Affine>()
+  for depth, each in reverse nest.loops {
+    partial_sum = telescoping.partial_sum(total, each)
+    so_far = Loop { ..each, last: Affine.of(each.index) }.count()
+    written = notation.write_multivariate(partial_sum, [so_far] + counts)
+    uses = Uses.of(written, each)
+    proofs.insert(0, LoopProof {
+      reach: reach.write(each, nest.loops[..depth], margins),
+      term: "{notation.write_multivariate(total, counts)}",
+      partial_sum: "{written}",
+      base: "{uses.base}",
+      difference: "{uses.difference}",
+      whole_sum: "{uses.whole_sum}",
+    })
+
+    total = telescoping.substitute(partial_sum, each.index, each.last)
+    counts.push(each.count())
+  }
+
+  NestProof {
+    formula: "{notation.write_multivariate(total, counts)}",
+    conditions: margins.map(condition.write),
+    loops: proofs,
+  }
+}
+
+// The three ways that a proof uses S, with nothing simplified.
+type Uses { base: Expression, difference: Expression, whole_sum: Expression }
+
+fn Uses.of(partial_sum: Expression, around: Loop) -> Uses {
+  index = "{around.index}"
+  Uses {
+    base: partial_sum.with_value(index, notation.write_affine(around.first.add_int(-1))),
+    difference: :sum([partial_sum, :negative(partial_sum.shifted(index, -1))]),
+    whole_sum: partial_sum.with_value(index, notation.write_affine(around.last)),
+  }
+}
+
+// Reads the proof back, and tests each of its equations as an identity for all integers. It takes
+// nothing from `telescoping`, and puts limits in place of an index before it multiplies out.
+pub fn holds(nest: Nest, proof: NestProof) -> Bool {
+  all_hold(nest, proof) catch ParseError(_) | Trouble(_) { false }
+}
+
+fn all_hold(nest: Nest, proof: NestProof) -> Bool {
+  if proof.loops.size != nest.loops.size { return false }
+  margins = proof.conditions.filter_map(each => each.margin())
+  if margins.size != proof.conditions.size { return false }
+  if not margins.all(margin => margin.letters().all(size => nest.sizes.has(size))) { return false }
+  var term = expand(nest.written)
+  if proof.loops.last() is some(innermost) and read(innermost.term) != term { return false }
+  for depth, each in reverse nest.loops {
+    total = read(proof.total(depth))
+    if not reach.holds(each, nest.loops[..depth], margins, proof.loops[depth].reach) {
+      return false
+    }
+
+    if not equations_hold(each, proof.loops[depth], term, total) { return false }
+    term = total
+  }
+
+  true
+}
+
+fn equations_hold(around: Loop, proof: LoopProof, term: Multivariate, total: Multivariate) -> Bool {
+  uses = Uses.of(parser.parse(proof.partial_sum), around)
+  both_equal(uses.base, proof.base, Multivariate.zero())
+    and both_equal(uses.difference, proof.difference, term)
+    and both_equal(uses.whole_sum, proof.whole_sum, total)
+}
+
+fn both_equal(meant: Expression, printed: Str, value: Multivariate) -> Bool {
+  expand(meant) == value and read(printed) == value
+}
+
+fn read(text: Str) -> Multivariate { expand(parser.parse(text)) }
