@@ -1,7 +1,12 @@
 // Words the reasons that a sum gets neither a formula nor a verdict.
+import ./coverage { TooNarrow }
 import ./evaluation
+import ./expansion { Trouble }
+import ./expression { Expression }
+import ./letters
+import ./nest
 import ./problem { Range, Refusal }
-import ./simplify { Undefined, Unsupported }
+import ./simplify { Cause, Undefined, Unsupported }
 
 pub const too_large = "an exponent, a factorial or a gap between factors is too large to compute"
 
@@ -27,18 +32,58 @@ pub fn about_point(refusal: evaluation.Refusal) -> Text {
     :repeated(size) => "--at gives {size} more than once"
     :unknown(name, []) => "--at gives {name}, but the sum has no sizes"
     :unknown(name, sizes) =>
-      "--at gives {name}, which isn't a size. It takes {sizes.map(size => "{size}").join(", ")}"
+      "--at gives {name}, which isn't a size. It takes {letters.listed(sizes)}"
     :missing(size) => "--at gives no value for {size}"
     :outside(condition) => "the values in --at don't meet the formula's condition {condition}"
   }
 }
 
-fn undefined(found: Undefined, range: Range) -> Text {
-  cause = match found.cause {
-    :zero_divisor => "it divides by {found.part}, which is 0"
-    :negative_factorial => "it takes the factorial of {found.part}, which is negative"
+pub fn about_loops(refusal: nest.Refusal) -> Text {
+  match refusal {
+    :with_range => "--for can't be used with --from or --to"
+    :malformed(typed) => "--for has to be like 'i = 1 to n', but it's '{typed}'"
+    :repeated_index(index) => "{index} is the index of more than one loop"
+    :bad_limit(typed, limit) =>
+      "can't handle the limit {limit} in the loop {typed}. It has to be {limit_shape}"
+    :inner_index(typed, index) =>
+      "a limit of the loop {typed} uses {index}, which is neither a size nor an outer index"
+  }
+}
+
+const limit_shape = "an integer plus integer multiples of letters, such as 2*n - i + 1"
+
+pub fn too_narrow(found: TooNarrow) -> Text {
+  """
+    can't handle the loop {found.typed}. A formula needs each loop to end at most one below its start, and this one would leave only small sizes, or none.
+    {no_verdict}
+    """
+}
+
+pub fn about_term(trouble: Trouble) -> Text {
+  rule = match trouble {
+    :undefined(part, cause) =>
+      return "the term is undefined, since {undefined_by(part, cause)}. No formula is given."
+    :unsupported(part, :divisor) => "dividing by {part}. In these loops, a divisor has to be a product of numbers and powers such as 2^j"
+    :unsupported(part, :exponent) => "the exponent {part}. It has to be {limit_shape}"
+    :unsupported(part, :base) => "{part}. {base_rule}"
+    :unsupported(part, :factorial) => "the factorial of {part}, in {Expression.factorial(part)}. In these loops, a factorial has to be of an integer, with no letters"
   }
 
+  "can't handle {rule}.\n{no_verdict}"
+}
+
+const base_rule = "If an exponent has a variable, its base has to be a number other than 0"
+const no_verdict = "This says nothing about whether the sum has a formula."
+
+fn undefined_by(part: Expression, cause: Cause) -> Text {
+  match cause {
+    :zero_divisor => "it divides by {part}, which is 0"
+    :negative_factorial => "it takes the factorial of {part}, which is negative"
+  }
+}
+
+fn undefined(found: Undefined, range: Range) -> Text {
+  cause = undefined_by(found.part, found.cause)
   """
     the term is undefined at {range.index} = {found.at}, where {cause}.
     So the sum has no value for any {range.length} >= {range.length_reaching(found.at)}, and no formula is given.
@@ -52,9 +97,9 @@ fn unsupported(found: Unsupported, range: Range) -> Text {
     :divisor => "dividing by {part}. A divisor has to simplify to one product of polynomials in {k}, powers and factorials"
     :fixed_divisor => "dividing by {part}, as {n} is the limit and {k} is the index. Divide the whole sum by it instead"
     :exponent => "the exponent {part}. It has to be a*{k} + b*{n} + c, for integers a, b and c"
-    :base => "{part}. If an exponent has a variable, its base has to be a number other than 0"
+    :base => "{part}. {base_rule}"
     :factorial => "the factorial of {part}. It has to be a*{k} + b, for integers a and b"
   }
 
-  "can't handle {rule}.\nThis says nothing about whether the sum has a formula."
+  "can't handle {rule}.\n{no_verdict}"
 }

@@ -2,25 +2,35 @@ import cli
 import io
 import system { Stdout }
 import ./complaint
+import ./coverage
 import ./evaluation
+import ./expansion
 import ./integers
-import ./problem
+import ./nest { Nest }
+import ./nest_report
+import ./problem { Problem }
 import ./report
 import ./summation
 
 // Finds a short formula for a sum of polynomials, powers and factorials, with a proof by induction.
 //
 // For example: closed-form 'k*k!', or closed-form 'n - i' --from 0 --to 'n - 1'
+// For nested loops: closed-form 1 --for 'i = 1 to n' --for 'j = i + 1 to n'
 // It exits with 0 for a formula, 1 if there is none, 2 if it refuses and 3 for an undefined term.
 data Options {
   term: cli.AnyText,
-  from: cli.AnyText?,     // the first value of the index, an integer (default 1)
-  to: cli.AnyText?,       // the last value, such as n - 1 or 2*n (default n)
-  at: List<cli.AnyText>,  // print only the value at these sizes, such as 'n = 10, m = 4'
+  from: cli.AnyText?,        // the first value of the index, an integer (default 1)
+  to: cli.AnyText?,          // the last value, such as n - 1 or 2*n (default n)
+  loops: List<cli.AnyText>,  // one loop, such as 'j = i + 1 to n', with the outermost first
+  at: List<cli.AnyText>,     // print only the value at these sizes, such as 'n = 10, m = 4'
 }
 
 Options is cli.Cli {
-  term as "TERM", from as "--from FIRST", to as "--to LAST", at as "--at SIZES"
+  term as "TERM",
+  from as "--from FIRST",
+  to as "--to LAST",
+  loops as "--for LOOP",
+  at as "--at SIZES"
 }
 
 table Exit   | code: u8 {
@@ -38,15 +48,29 @@ fn answer(options: Options) -> Exit {
   // All that's printed is a report or a value, which has to have passed its check.
   claim never uses Stdout except [Console.print]
   claim before Console.print(text) {
-    report.formula returned text or report.value returned text or report.no_formula returned text
+    report.formula returned text
+      or report.value returned text
+      or report.no_formula returned text
+      or nest_report.formula returned text
+      or nest_report.value returned text
   }
 
-  sum = problem.read(
-    options.term.text(),
-    options.from?.text() else "1",
-    options.to?.text() else "n",
-  )
-  point = evaluation.read(options.at.map(text => text.text()), sum.sizes())
+  term = options.term.text()
+  (loops, at) = (options.loops.map(each => each.text()), options.at.map(each => each.text()))
+  if loops.is_empty() {
+    return answer_range(
+      problem.read(term, options.from?.text() else "1", options.to?.text() else "n"),
+      at,
+    )
+  }
+
+  if options.from is not none or options.to is not none { fail nest.Refusal.with_range }
+  if nest.read_as_range(term, loops) is some(sum) { return answer_range(sum, at) }
+  answer_nest(nest.read(term, loops), at)
+}
+
+fn answer_range(sum: Problem, at: [Text]) -> Exit {
+  point = evaluation.read(at, sum.sizes())
   match summation.solve(sum) {
     :formula(found) => {
       Console.print(
@@ -56,6 +80,7 @@ fn answer(options: Options) -> Exit {
           report.formula(sum, found)
         }
       )
+
       :formula
     }
     :no_formula(verdict) => {
@@ -63,6 +88,20 @@ fn answer(options: Options) -> Exit {
       :no_formula
     }
   }
+}
+
+fn answer_nest(sum: Nest, at: [Text]) -> Exit {
+  point = evaluation.read(at, sum.sizes)
+  found = summation.solve_nest(sum)
+  Console.print(
+    if point is some(sizes) {
+      nest_report.value(sum, found, sizes)
+    } else {
+      nest_report.formula(sum, found)
+    }
+  )
+
+  :formula
 }
 
 fn complain(exit: Exit, message: Str) -> Exit {
@@ -81,6 +120,12 @@ fn main() -> u8 {
         if refusal is :undefined(_, _) { :undefined } else { :refused },
         complaint.text(refusal),
       )
+      nest.Refusal(refusal) => complain(:refused, complaint.about_loops(refusal))
+      expansion.Trouble(trouble) => complain(
+        if trouble is :undefined(_, _) { :undefined } else { :refused },
+        complaint.about_term(trouble),
+      )
+      coverage.TooNarrow(found) => complain(:refused, complaint.too_narrow(found))
       evaluation.Refusal(refusal) => complain(:refused, complaint.about_point(refusal))
       integers.TooLarge(_) => complain(:refused, complaint.too_large)
     }

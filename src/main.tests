@@ -226,3 +226,182 @@ test "--at changes nothing for a sum with no formula" with scenarios {
     expect run_command("{term} --at 'n = 3'") == run_command(term)
   })
 }
+
+// Quotes the term, and gives each loop its --for.
+fn over(term: Str, loops: [Str]) -> Text {
+  "'{term}'" + loops.map(typed => " --for '{typed}'").join("")
+}
+
+const pairs: List<Str> = ["i = 1 to n", "j = i + 1 to n"]
+
+test "nested loops get a formula, its conditions and a proof for each loop" with scenarios {
+  stdout = """
+    The sum of 1 for i = 1 to n, for j = i + 1 to n is
+
+      n*(n - 1)/2
+
+    for every integer n >= 0.
+
+    Loop j = i + 1 to n
+      Each pass adds
+        term(j) = 1
+      Proof by induction that S(j) is the sum up to j, for every j >= i, where
+        S(j) = j - i
+      Base. The sum up to i is empty, and
+        S(i) = i - i
+             = 0
+      Step. For every j >= i + 1,
+        S(j) - S(j - 1) = (j - i) - ((j - 1) - i)
+                        = 1
+      That is term(j). So if S(j - 1) is the sum up to j - 1, then S(j) is the sum up to j.
+      Range. Whenever this loop is reached,
+        n - i >= 0 inside the loop i = 1 to n
+      and so
+        end - start + 1 = n - i >= 0
+      So the end, n, is at least i, and the loop's total is
+        S(n) = n - i
+
+    Loop i = 1 to n
+      Each pass adds the total of the loop over j,
+        term(i) = n - i
+      Proof by induction that S(i) is the sum up to i, for every i >= 0, where
+        S(i) = i*(2*n - i - 1)/2
+      Base. The sum up to 0 is empty, and
+        S(0) = 0*(2*n - 0 - 1)/2
+             = 0
+      Step. For every i >= 1,
+        S(i) - S(i - 1) = i*(2*n - i - 1)/2 - (i - 1)*(2*n - (i - 1) - 1)/2
+                        = n - i
+      That is term(i). So if S(i - 1) is the sum up to i - 1, then S(i) is the sum up to i.
+      Range. Whenever this loop is reached,
+        n >= 0 by the condition n >= 0
+      and so
+        end - start + 1 = n >= 0
+      So the end, n, is at least 0, and the loop's total is
+        S(n) = n*(2*n - n - 1)/2
+             = n*(n - 1)/2
+
+    Each equation in the proof was checked as an exact identity, and so were the conditions.
+
+    """
+  with_tool(() => {
+    expect run_command(over("1", pairs)) == CommandResult { stdout }
+  })
+}
+
+fn expect_opening(arguments: Str, formula: Str, sizes: Str) {
+  expect run_command(arguments).stdout.contains(" is\n\n  {formula}\n\n{sizes}.\n\nLoop ")
+}
+
+test "the report names the sizes and their conditions" with scenarios {
+  with_tool(() => {
+    expect_opening(
+      over("1", ["i = 1 to n", "j = 1 to m", "k = 1 to p"]),
+      "m*n*p",
+      "for all integers m, n and p with n >= 0 and m >= 0 and p >= 0",
+    )
+    expect_opening(
+      over("c", ["k = 1 to n", "i = k to m"]),
+      "c*n*(2*m - n + 1)/2",
+      "for all integers c, m and n with n >= 0 and m >= n - 1",
+    )
+    expect_opening(
+      over("1", ["i = 1 to n", "j = i + 1 to n", "k = j + 1 to n"]),
+      "n*(n - 2)*(n - 1)/6",
+      "for every integer n >= 0",
+    )
+    expect_opening(
+      over("1", ["i = a to b", "j = c to d"]),
+      "(d - c + 1)*(b - a + 1)",
+      "for all integers a, b, c and d with b >= a - 1 and d >= c - 1",
+    )
+    expect_opening(over("i", ["i = n to n + 2"]), "3*(n + 1)", "for every integer n")
+    expect_opening(over("i", ["i = 1 to 10"]), "55", "with no sizes and no conditions")
+  })
+}
+
+test "a loop's proof may round, or may show that it's never reached" with scenarios {
+  with_tool(() => {
+    expect run_command(over("1", ["i = 1 to n + 1", "j = 2i to 2n + 1", "k = i + 1 to n"])).stdout
+      .contains("- 1 >= -1\n  But end - start + 1 is an integer, so it's at least 0.\n")
+    expect run_command(over("1", ["i = 1 to 0", "j = 5 to n"])).stdout
+      .contains("But (i - 1) - i + 1 = 0, so the loop is never reached.")
+  })
+}
+
+test "--at gives the value of nested loops" with scenarios {
+  with_tool(() => {
+    expect_value(
+      over("1", ["i = 1 to n", "j = i + 1 to n", "k = j + 1 to n"]) + " --at 'n = 1000000000'",
+      "166666666166666667000000000",
+    )
+    expect_value(
+      over("1", ["l = 2 to n", "i = 1 to n - l + 1", "k = i to i + l - 2"]) + " --at 'n = 10'",
+      "165",
+    )
+    expect_value(
+      over("c*(i - k) + 2", ["k = 1 to n", "j = k to n", "i = k to m"])
+        + " --at 'n = 4, m = 9, c = -3'",
+      "-695",
+    )
+    expect_value(over("(j - i)/2^j", ["i = 0 to n", "j = i to 2n"]) + " --at 'n = 3'", "107/32")
+    expect_value(over("i", ["i = 1 to 10"]) + " --at ''", "55")
+  })
+}
+
+test "--at needs every size, and has to meet every condition" with scenarios {
+  with_tool(() => {
+    sum = over("1", ["k = 1 to n", "i = k to m"])
+    expect_value("{sum} --at 'n = 5, m = 4'", "10")
+    expect_refused("{sum} --at 'n = 5, m = 2'", "condition m >= n - 1")
+    expect_refused("{sum} --at 'n = 5, m = 3'", "condition m >= n - 1")
+    expect_refused("{sum} --at 'n = -1, m = 3'", "condition n >= 0")
+    expect_refused("{sum} --at 'n = 5'", "no value for m")
+    expect_refused(
+      "{sum} --at 'n = 5, m = 9, k = 1'",
+      "gives k, which isn't a size. It takes m and n",
+    )
+  })
+}
+
+test "a single loop that --from and --to could give gets their answer" with scenarios {
+  with_tool(() => {
+    (term, at) = (each("k*k!", "1/k", "1/(k - 5)", "k^k", "n - k", "1"), each("", " --at n=4"))
+    expect run_command(over(term, ["k = 1 to n"]) + at) == run_command("'{term}'{at}")
+    expect run_command(over(term, ["k = 0 to 2n - 1"]))
+      == run_command("'{term}' --from 0 --to 2n-1")
+  })
+}
+
+test "loops that can't be handled are refused and named" with scenarios {
+  with_tool(() => {
+    expect_refused(over("1", ["i = 1 to n", "j = 2i to n"]), "the loop j = 2i to n.")
+    expect_refused(over("1", ["i = 1 to n", "j = i + 2 to n"]), "the loop j = i + 2 to n.")
+    expect_refused(
+      over("1", ["i = 1 to n", "j = 1 to i^2"]),
+      "the limit i^2 in the loop j = 1 to i^2",
+    )
+    expect_refused(over("1", ["i = 1 to j", "j = 1 to n"]), "the loop i = 1 to j uses j")
+    expect_refused(over("1", ["i = 1 to n", "i = 1 to m"]), "i is the index of more than one loop")
+    expect_refused(over("1", ["i in 1..n"]), "--for has to be like 'i = 1 to n'")
+    expect_refused(over("1", ["i = 1 to n +"]), "can't read the end of the loop over i")
+    expect_refused(
+      over("k", ["k = 1 to n"]) + " --from 1",
+      "--for can't be used with --from or --to",
+    )
+    expect_refused(over("1", pairs) + " --to n", "--for can't be used with --from or --to")
+  })
+}
+
+test "a term that loops can't have is refused and named, and gets no verdict" with scenarios {
+  with_tool(() => {
+    expect_refused(over("(j^2 - i^2)/(j - i)", ["i = 1 to n", "j = i to n"]), "dividing by j - i.")
+    expect_refused(over("1/j", pairs), "This says nothing about whether the sum has a formula.")
+    expect_refused(over("c/k", ["k = 1 to n"]), "dividing by k.")
+    expect_refused(over("j*j!", pairs), "the factorial of j, in j!.")
+    expect_refused(over("2^(i*j)", pairs), "the exponent i*j.")
+    expect_refused(over("x^j", pairs), "can't handle x^j.")
+    stderr = "closed-form: the term is undefined, since it divides by 0, which is 0. No formula is given.\n"
+    expect run_command(over("j + 0/0", pairs)) == CommandResult { exit_code: 3, stderr }
+  })
+}

@@ -26,6 +26,7 @@ pub type Nest {
 }
 
 pub type Refusal =
+  | with_range
   | malformed(typed: Text)
   | repeated_index(Letter)
   | bad_limit(typed: Text, limit: Expression)

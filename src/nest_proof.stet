@@ -38,7 +38,7 @@ pub fn write(nest: Nest, margins: [Affine]) -> NestProof {
   for depth, each in reverse nest.loops {
     partial_sum = telescoping.partial_sum(total, each)
     so_far = Loop { ..each, last: Affine.of(each.index) }.count()
-    written = notation.write_multivariate(partial_sum, [so_far] + counts)
+    written = notation.write_multivariate(partial_sum, [so_far] + copy counts)
     uses = Uses.of(written, each)
     proofs.insert(0, LoopProof {
       reach: reach.write(each, nest.loops[..depth], margins),

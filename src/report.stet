@@ -89,7 +89,7 @@ fn induction(problem: Problem, found: Proof) -> Text {
 }
 
 // Writes `left = a = b` with the equals signs lined up, leaving out a step that changes nothing.
-fn chain(left: Str, steps: [Text]) -> Text {
+pub fn chain(left: Str, steps: [Text]) -> Text {
   var distinct_steps = copy steps
   distinct_steps.dedup()
   "    {left} = " + distinct_steps.join("\n    {" ".repeat(left.size)} = ")

@@ -1,0 +1,116 @@
+// Words the answer for nested loops. The algebra in it has all been written out and checked
+// already.
+import ./affine { Affine }
+import ./evaluation { Point }
+import ./integers { integer }
+import ./letters
+import ./nest { Loop, Nest }
+import ./nest_proof { NestProof }
+import ./notation
+import ./report { chain }
+
+pub fn formula(nest: Nest, found: NestProof) -> Text {
+  proved require nest_proof.holds(nest, found) returns true
+
+  // The answer that's given is the formula that was checked, with the conditions that were.
+  claim result.contains(" is\n\n  {found.formula}\n\n{coverage(nest, found)}.\n")
+
+  var proofs = List<Text>()
+  for depth in reverse 0..nest.loops.size { proofs.push(induction(nest, found, depth)) }
+  """
+    The sum of {nest.written} for {nest.loops.map(title).join(", for ")} is
+
+      {found.formula}
+
+    {coverage(nest, found)}.
+
+    {proofs.join("\n\n")}
+
+    Each equation in the proof was checked as an exact identity, and so were the conditions.
+    """
+}
+
+pub fn value(nest: Nest, found: NestProof, point: Point) -> Text {
+  proved require nest_proof.holds(nest, found) returns true
+
+  "{point.value(found.formula, found.conditions)}"
+}
+
+fn show(limit: Affine) -> Text { "{notation.write_affine(limit)}" }
+fn title(each: Loop) -> Text { "{each.index} = {show(each.first)} to {show(each.last)}" }
+
+fn coverage(nest: Nest, found: NestProof) -> Text {
+  conditions = found.conditions.map(each => "{each}").join(" and ")
+  match nest.sizes {
+    [] => "with no sizes and no conditions"
+    [only] => if conditions.is_empty() {
+      "for every integer {only}"
+    } else {
+      "for every integer {conditions}"
+    }
+    else => "for all integers {letters.listed(nest.sizes)}{if conditions.is_empty() { "" } else { " with {conditions}" }}"
+  }
+}
+
+fn induction(nest: Nest, found: NestProof, depth: Size) -> Text {
+  (each, proof) = (nest.loops[depth], found.loops[depth])
+  (j, before) = (each.index, show(each.first.add_int(-1)))
+  pass = if nest.loops.get(depth + 1) is some(inner) {
+    "Each pass adds the total of the loop over {inner.index},"
+  } else {
+    "Each pass adds"
+  }
+
+  """
+    Loop {title(each)}
+      {pass}
+        term({j}) = {proof.term}
+      Proof by induction that S({j}) is the sum up to {j}, for every {j} >= {before}, where
+        S({j}) = {proof.partial_sum}
+      Base. The sum up to {before} is empty, and
+    {chain("S({before})", [proof.base, "0"])}
+      Step. For every {j} >= {show(each.first)},
+    {chain("S({j}) - S({j} - 1)", [proof.difference, proof.term])}
+      That is term({j}). So if S({j} - 1) is the sum up to {j} - 1, then S({j}) is the sum up to {j}.
+    {range(nest, found, depth)}
+    {chain("S({show(each.last)})", [proof.whole_sum, found.total(depth)])}
+    """
+}
+
+// Shows that the induction gets to the loop's end.
+fn range(nest: Nest, found: NestProof, depth: Size) -> Text {
+  (each, reach) = (nest.loops[depth], found.loops[depth].reach)
+  bound = reach.bound
+  sources = found.conditions.map(condition => "by the condition {condition}")
+    + nest.loops[..depth].flat_map(outer => List.filled(2, "inside the loop {title(outer)}"))
+  var text = "  Range. Whenever this loop is reached,"
+  for at, weight in bound.weights {
+    if not weight.is_zero() { text.add("\n    {reach.margins[at]} >= 0 {sources[at]}") }
+  }
+
+  if bound.scale.is_zero() {
+    return """
+      {text}
+        But {reach.addends} = 0, so the loop is never reached. Any total will do, such as
+      """
+  }
+
+  if bound.weights.any(weight => not weight.is_zero()) { text.add("\n  and so") }
+  count = if bound.scale == integer(1) {
+    "end - start + 1"
+  } else {
+    "{bound.scale}*(end - start + 1)"
+  }
+
+  rounding = if bound.rest.negative {
+    "\n  But end - start + 1 is an integer, so it's at least 0."
+  } else {
+    ""
+  }
+
+  """
+    {text}
+    {chain(count, [reach.scaled_count, reach.addends])} >= {bound.rest}{rounding}
+      So the end, {show(each.last)}, is at least {show(each.first.add_int(-1))}, and the loop's total is
+    """
+}
