@@ -105,8 +105,10 @@ fn equations_hold(around: Loop, proof: LoopProof, term: Multivariate, total: Mul
     and both_equal(uses.whole_sum, proof.whole_sum, total)
 }
 
+// The two are usually the same expression, which is then multiplied out just once.
 fn both_equal(meant: Expression, printed: Str, value: Multivariate) -> Bool {
-  expand(meant) == value and read(printed) == value
+  read_back = parser.parse(printed)
+  expand(meant) == value and (read_back == meant or expand(read_back) == value)
 }
 
 fn read(text: Str) -> Multivariate { expand(parser.parse(text)) }

@@ -19,18 +19,22 @@ pub fn Rational.of(numerator: Int, denominator: Int = 1) -> Rational {
   Rational(integer(numerator), integer(denominator))
 }
 
-pub fn Rational.whole(n: Integer) -> Rational { Rational { numerator: n, denominator: integer(1) } }
+pub fn Rational.whole(take n: Integer) -> Rational {
+  Rational { numerator: n, denominator: integer(1) }
+}
 
 pub fn Rational.is_zero(self) -> Bool { @numerator.is_zero() }
 pub fn Rational.is_one(self) -> Bool { @numerator == @denominator }
+fn Rational.is_whole(self) -> Bool { @denominator.to_int() == 1 }
 
 pub fn Rational.to_integer(self) -> Integer? {
-  if @denominator == integer(1) { @numerator } else { none }
+  if @is_whole() { @numerator } else { none }
 }
 
 pub fn Rational.neg(take self) -> Rational { Rational { ..self, numerator: @numerator.neg() } }
 
 pub fn Rational.add(self, other: Rational) -> Rational {
+  if @is_whole() and other.is_whole() { return Rational.whole(@numerator.add(other.numerator)) }
   Rational(
     @numerator.mul(other.denominator).add(other.numerator.mul(@denominator)),
     @denominator.mul(other.denominator),
@@ -43,6 +47,7 @@ pub fn Rational.is_less(self, other: Rational) -> Bool { @sub(other).numerator.n
 
 // Cancels crosswise first, since a gcd of the two products would cost much more.
 pub fn Rational.mul(self, other: Rational) -> Rational {
+  if @is_whole() and other.is_whole() { return Rational.whole(@numerator.mul(other.numerator)) }
   left = Rational(@numerator, other.denominator)
   right = Rational(other.numerator, @denominator)
   Rational {
