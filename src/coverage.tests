@@ -27,6 +27,7 @@ test "only the passes that reach a loop count" {
   expect_conditions(["i = 1 to n", "j = i + 1 to n", "k = i + 2 to n"], ["n"])
   expect_conditions(["i = 1 to n", "j = i + 1 to n", "k = i + 1 to m"], ["n", "m - n + 1"])
   expect_conditions(["i = 1 to n", "j = i + 1 to i", "k = 9 to 1"], ["n"])
+  expect_conditions(["i = 0 to n", "j = 1 to 2i", "k = 2 to 2i - 1"], ["n + 1"])
 }
 
 test "a loop that leaves only small sizes, or none, is named" {

@@ -322,7 +322,8 @@ test "the report names the sizes and their conditions" with scenarios {
 
 test "a loop's proof may round, or may show that it's never reached" with scenarios {
   with_tool(() => {
-    expect run_command(over("1", ["i = 1 to n + 1", "j = 2i to 2n + 1", "k = i + 1 to n"])).stdout
+    halves = over("1", ["i = 1 to n + 1", "j = 2i to 2n + 2", "k = j to 2n + 1", "l = i + 1 to n"])
+    expect run_command(halves).stdout
       .contains("- 1 >= -1\n  But end - start + 1 is an integer, so it's at least 0.\n")
     expect run_command(over("1", ["i = 1 to 0", "j = 5 to n"])).stdout
       .contains("But (i - 1) - i + 1 = 0, so the loop is never reached.")

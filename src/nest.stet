@@ -12,9 +12,10 @@ pub data Loop { index: Letter, first: Affine, last: Affine, typed: Text }
 // How many times the loop runs, unless that's negative.
 pub fn Loop.count(self) -> Affine { @last.sub(@first).add_int(1) }
 
-// What can't be negative inside the loop.
+// What can't be negative inside the loop. The last adds what only holds for integers: inside
+// j = 1 to 2i, i is at least 1 and not just 1/2.
 pub fn Loop.margins(self) -> List<Affine> {
-  [Affine.of(@index).sub(@first), @last.sub(Affine.of(@index))]
+  [Affine.of(@index).sub(@first), @last.sub(Affine.of(@index)), @last.sub(@first).tightened()]
 }
 
 // Only `read` makes one, so the term is defined everywhere. The outermost loop comes first.

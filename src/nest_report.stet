@@ -82,7 +82,9 @@ fn range(nest: Nest, found: NestProof, depth: Size) -> Text {
   (each, reach) = (nest.loops[depth], found.loops[depth].reach)
   bound = reach.bound
   sources = found.conditions.map(condition => "by the condition {condition}")
-    + nest.loops[..depth].flat_map(outer => List.filled(2, "inside the loop {title(outer)}"))
+    + nest.loops[..depth].flat_map(
+      outer => outer.margins().map(_ => "inside the loop {title(outer)}")
+    )
   var text = "  Range. Whenever this loop is reached,"
   for at, weight in bound.weights {
     if not weight.is_zero() { text.add("\n    {reach.margins[at]} >= 0 {sources[at]}") }

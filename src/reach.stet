@@ -14,7 +14,7 @@ import ./simplex
 // The texts are those that get printed.
 pub data Reach {
   bound: Bound,
-  margins: List<Text>,  // the facts: one for each condition, and then two for each outer loop
+  margins: List<Text>,  // the facts: one for each condition, and then each outer loop's
   scaled_count: Text,   // the bound's scale times the loop's count
   addends: Text,        // the same, as multiples of the margins plus the bound's rest
 }

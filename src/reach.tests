@@ -13,7 +13,7 @@ fn good() -> Reach {
 }
 
 test "a count is written as a sum of what can't be negative" {
-  expect good().margins == ["n", "m - n + 1", "k - 1", "n - k"]
+  expect good().margins == ["n", "m - n + 1", "k - 1", "n - k", "n - 1"]
   expect good().scaled_count == "m - k + 1" and good().addends == "(m - n + 1) + (n - k)"
   expect passes(good())
 }
@@ -21,7 +21,7 @@ test "a count is written as a sum of what can't be negative" {
 test "a mistake in any one line fails the check" {
   expect not passes(Reach { ..good(), scaled_count: "m - k" })
   expect not passes(Reach { ..good(), addends: "(m - n + 1) + (n - k) + 1" })
-  expect not passes(Reach { ..good(), margins: ["n", "m - n + 1", "k - 1", "n - k + 1"] })
+  expect not passes(Reach { ..good(), margins: ["n", "m - n + 1", "k - 1", "n - k + 1", "n - 1"] })
   expect not passes(Reach { ..good(), margins: good().margins + ["1/k"] })
   expect not passes(Reach { ..good(), bound: Bound { ..good().bound, rest: integer(1) } })
 }

@@ -119,6 +119,8 @@ for term, text in [
     ("(-1)^(i + j)*j^2", "i = -n to n, j = i to 2*n + 1"),
     ("2^j/4^i + i", "i = 0 to n, j = 0 to 2*i"),
     ("k", "i = 1 to n + 1, j = 2*i to 2*n + 1, k = i + 1 to n"),
+    ("l", "i = 1 to n + 1, j = 2*i to 2*n + 2, k = j to 2*n + 1, l = i + 1 to n"),
+    ("k", "i = 0 to n, j = 1 to 2*i, k = 2 to 2*i - 1"),
 ]:
     assert check_answer(term, loops_of(text))
 
