@@ -2,6 +2,7 @@
 import big { Integer }
 import ./integers { integer }
 import ./letters { Letter }
+import ./meaning { coefficient_at }
 import ./multivariate { Monomial, Multivariate }
 import ./rational { Rational }
 
@@ -11,11 +12,64 @@ const places = 128
 pub type Affine { pub readonly slopes: List<Integer>, pub readonly offset: Integer }
   where slopes.size == places
 
+// A point has an integer, of any size, at each letter's place.
+pub type Point = [Integer; places]
+
+pub spec fn Affine.value(self, point: Point) -> Int {
+  @offset.value() + weighted_sum(@slopes, point, places)
+}
+
+spec fn weighted_sum(slopes: [Integer], point: [Integer], count: Int) -> Int {
+  if count <= 0 { return 0 }
+  weighted_sum(slopes, point, count - 1)
+    + coefficient_at(slopes, count - 1) * coefficient_at(point, count - 1)
+}
+
+// Adding and scaling the slopes does the same to the values.
+proof fn sums_combine(
+  total: [Integer],
+  a: [Integer],
+  factor: Int,
+  b: [Integer],
+  point: [Integer],
+  count: Int,
+) {
+  require every at in 0..count {
+    coefficient_at(total, at) == coefficient_at(a, at) + factor * coefficient_at(b, at)
+  }
+
+  claim weighted_sum(total, point, count)
+    == weighted_sum(a, point, count) + factor * weighted_sum(b, point, count)
+
+  if count > 0 { sums_combine(total, a, factor, b, point, count - 1) }
+}
+
+// If no other slope is used, the value depends on just one place.
+proof fn one_slope(slopes: [Integer], place: Int, point: [Integer], count: Int) {
+  require every at in 0..count { at == place or coefficient_at(slopes, at) == 0 }
+  claim weighted_sum(slopes, point, count)
+    == if 0 <= place < count {
+      coefficient_at(slopes, place) * coefficient_at(point, place)
+    } else {
+      0
+    }
+
+  if count > 0 { one_slope(slopes, place, point, count - 1) }
+}
+
 pub fn Affine.constant(offset: Integer) -> Affine {
+  claim every point: Point { result.value(point) == offset.value() } by {
+    one_slope(result.slopes, -1, point, places)
+  }
+
   Affine { slopes: List.filled(places, integer(0)), offset }
 }
 
 pub fn Affine.of(letter: Letter) -> Affine {
+  claim every point: Point { result.value(point) == point[Int(letter)].value() } by {
+    one_slope(result.slopes, Int(letter), point, places)
+  }
+
   var only = Affine.constant(integer(0))
   only.slopes[Int(letter)] = integer(1)
   only
@@ -49,6 +103,12 @@ pub fn Affine.letters(self) -> List<Letter> {
 }
 
 pub fn Affine.add_multiple(self, factor: Integer, other: Affine) -> Affine {
+  claim every point: Point {
+    result.value(point) == @value(point) + factor.value() * other.value(point)
+  } by {
+    sums_combine(result.slopes, @slopes, factor.value(), other.slopes, point, places)
+  }
+
   Affine {
     slopes: List.filled_by(places, at => @slopes[at].add(factor.mul(other.slopes[at]))),
     offset: @offset.add(factor.mul(other.offset)),
@@ -64,13 +124,27 @@ pub fn Affine.add_int(self, n: Int) -> Affine { Affine { ..self, offset: @offset
 
 // Divides out the slopes' common factor, and keeps the integer points where it's negative.
 pub fn Affine.tightened(self) -> Affine {
+  claim every point: Point { (result.value(point) < 0) == (@value(point) < 0) }
+
   var common = integer(0)
-  for slope in @slopes { common = integers.gcd(common, slope) }
-  if common.is_zero() { return self }
-  Affine {
-    slopes: @slopes.map(slope => integers.cancel(slope, common)),
-    offset: integers.floor_quotient(@offset, common),
+  for slope in @slopes {
+    invariant not common.negative
+
+    common = integers.gcd(common, slope)
   }
+
+  if common.is_zero() { return self }
+  proof integers.sign_by_value(common)
+  prove common.value() > 0
+  slopes = @slopes.map(slope => integers.cancel(slope, common))
+  prove every point: Point {
+    weighted_sum(@slopes, point, places) == common.value() * weighted_sum(slopes, point, places)
+  } by {
+    sums_combine(@slopes, [], common.value(), slopes, point, places)
+    one_slope([], -1, point, places)
+  }
+
+  Affine { slopes, offset: integers.floor_quotient(@offset, common) }
 }
 
 pub fn Affine.to_multivariate(self) -> Multivariate {

@@ -1,6 +1,6 @@
 // A reason why one value can't be negative when certain others, the facts, aren't.
 import big { Integer }
-import ./affine { Affine }
+import ./affine { Affine, Point }
 import ./integers { integer }
 
 // Says that scale*target = weights[0]*facts[0] + weights[1]*facts[1] + ... + rest. With a scale of
@@ -9,9 +9,17 @@ pub data Bound { scale: Integer, weights: List<Integer>, rest: Integer }
 
 // A rest above -scale is enough, since the target is an integer.
 pub fn Bound.shows(self, target: Affine, facts: [Affine]) -> Bool {
+  claim every point: Point {
+    if result and facts.all(fact => fact.value(point) >= 0) { target.value(point) >= 0 }
+  }
+
   if @weights.size != facts.size or @scale.sign() < 0 { return false }
   var total = Affine.constant(@rest)
   for at, weight in @weights {
+    invariant every point: Point {
+      if facts.all(fact => fact.value(point) >= 0) { total.value(point) >= @rest.value() }
+    }
+
     if weight.sign() < 0 { return false }
     total = total.add_multiple(weight, facts[at])
   }

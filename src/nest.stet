@@ -1,5 +1,5 @@
 // The nested loops that the user asked about.
-import ./affine { Affine }
+import ./affine { Affine, Point }
 import ./expansion
 import ./expression { Expression }
 import ./letters { Letter }
@@ -9,12 +9,22 @@ import ./problem { Problem }
 // The index runs from `first` to `last`, which use only sizes and outer indexes.
 pub data Loop { index: Letter, first: Affine, last: Affine, typed: Text }
 
+pub spec fn Loop.includes(self, point: Point) -> Bool {
+  @first.value(point) <= point[Int(@index)].value() <= @last.value(point)
+}
+
 // How many times the loop runs, unless that's negative.
 pub fn Loop.count(self) -> Affine { @last.sub(@first).add_int(1) }
 
 // What can't be negative inside the loop. The last adds what only holds for integers: inside
 // j = 1 to 2i, i is at least 1 and not just 1/2.
 pub fn Loop.margins(self) -> List<Affine> {
+  claim every point: Point {
+    if @includes(point) {
+      every margin in result { margin.value(point) >= 0 }
+    }
+  }
+
   [Affine.of(@index).sub(@first), @last.sub(Affine.of(@index)), @last.sub(@first).tightened()]
 }
 

@@ -75,27 +75,55 @@ fn Uses.of(partial_sum: Expression, around: Loop) -> Uses {
 // Reads the proof back, and tests each of its equations as an identity for all integers. It takes
 // nothing from `telescoping`, and puts limits in place of an index before it multiplies out.
 pub fn holds(nest: Nest, proof: NestProof) -> Bool {
+  claim if succeeds and result {
+    read_conditions(nest, proof.conditions) returns some(margins) and suffice(nest, margins)
+  }
+
   all_hold(nest, proof) catch ParseError(_) | Trouble(_) { false }
 }
 
 fn all_hold(nest: Nest, proof: NestProof) -> Bool {
   if proof.loops.size != nest.loops.size { return false }
-  margins = proof.conditions.filter_map(each => each.margin())
-  if margins.size != proof.conditions.size { return false }
-  if not margins.all(margin => margin.letters().all(size => nest.sizes.has(size))) { return false }
+  margins = read_conditions(nest, proof.conditions) else return false
+  if not conditions_suffice(nest, margins, proof.loops) { return false }
   var term = expand(nest.written)
   if proof.loops.last() is some(innermost) and read(innermost.term) != term { return false }
   for depth, each in reverse nest.loops {
     total = read(proof.total(depth))
-    if not reach.holds(each, nest.loops[..depth], margins, proof.loops[depth].reach) {
-      return false
-    }
-
     if not equations_hold(each, proof.loops[depth], term, total) { return false }
     term = total
   }
 
   true
+}
+
+// Returns none unless each is like a limit, and uses only sizes.
+fn read_conditions(nest: Nest, conditions: [Condition]) -> List<Affine>? {
+  margins = conditions
+    .filter_map(each => each.margin())
+    .filter(margin => margin.letters().all(letter => nest.sizes.has(letter)))
+  if margins.size == conditions.size { margins } else { none }
+}
+
+fn conditions_suffice(nest: Nest, margins: [Affine], proofs: [LoopProof]) -> Bool {
+  require proofs.size == nest.loops.size
+  claim if succeeds and result { suffice(nest, margins) }
+
+  for depth, each in nest.loops {
+    invariant every done in 0..depth {
+      reach.never_ends_too_low(nest.loops[done], nest.loops[..done], margins)
+    }
+
+    if not reach.holds(each, nest.loops[..depth], margins, proofs[depth].reach) { return false }
+  }
+
+  true
+}
+
+spec fn suffice(nest: Nest, margins: [Affine]) -> Bool {
+  every depth in 0..nest.loops.size {
+    reach.never_ends_too_low(nest.loops[depth], nest.loops[..depth], margins)
+  }
 }
 
 fn equations_hold(around: Loop, proof: LoopProof, term: Multivariate, total: Multivariate) -> Bool {

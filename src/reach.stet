@@ -1,7 +1,7 @@
 // The part of a loop's proof that shows why the conditions suffice for it: whenever the loop is
 // reached, it ends at most one below its start.
 import big { Integer }
-import ./affine { Affine }
+import ./affine { Affine, Point }
 import ./bound { Bound }
 import ./expansion
 import ./expression { Expression }
@@ -53,11 +53,32 @@ fn times(weight: Integer, margin: Expression) -> Expression {
 }
 
 fn facts_inside(outer: [Loop], conditions: [Affine]) -> List<Affine> {
+  claim every point: Point {
+    if is_reached(outer, conditions, point) {
+      every fact in result { fact.value(point) >= 0 }
+    }
+  }
+
   conditions + outer.flat_map(each => each.margins())
+}
+
+// Wherever the conditions are met and the loop is reached, it ends at most one below its start.
+pub spec fn never_ends_too_low(inner: Loop, outer: [Loop], conditions: [Affine]) -> Bool {
+  every point: Point {
+    if is_reached(outer, conditions, point) {
+      inner.last.value(point) >= inner.first.value(point) - 1
+    }
+  }
+}
+
+spec fn is_reached(outer: [Loop], conditions: [Affine], point: Point) -> Bool {
+  conditions.all(margin => margin.value(point) >= 0) and outer.all(each => each.includes(point))
 }
 
 // It takes nothing from the simplex method.
 pub fn holds(inner: Loop, outer: [Loop], conditions: [Affine], reach: Reach) -> Bool {
+  claim if succeeds and result { never_ends_too_low(inner, outer, conditions) }
+
   (count, facts) = (inner.count(), facts_inside(outer, conditions))
   reach.bound.shows(count, facts)
     and reach.margins.size == facts.size
