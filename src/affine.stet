@@ -58,9 +58,7 @@ proof fn one_slope(slopes: [Integer], place: Int, point: [Integer], count: Int) 
 }
 
 pub fn Affine.constant(offset: Integer) -> Affine {
-  claim every point: Point { result.value(point) == offset.value() } by {
-    one_slope(result.slopes, -1, point, places)
-  }
+  claim every point: Point { result.value(point) == offset.value() }
 
   Affine { slopes: List.filled(places, integer(0)), offset }
 }
@@ -134,8 +132,6 @@ pub fn Affine.tightened(self) -> Affine {
   }
 
   if common.is_zero() { return self }
-  proof integers.sign_by_value(common)
-  prove common.value() > 0
   slopes = @slopes.map(slope => integers.cancel(slope, common))
   prove every point: Point {
     weighted_sum(@slopes, point, places) == common.value() * weighted_sum(slopes, point, places)

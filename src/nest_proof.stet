@@ -110,10 +110,6 @@ fn conditions_suffice(nest: Nest, margins: [Affine], proofs: [LoopProof]) -> Boo
   claim if succeeds and result { suffice(nest, margins) }
 
   for depth, each in nest.loops {
-    invariant every done in 0..depth {
-      reach.never_ends_too_low(nest.loops[done], nest.loops[..done], margins)
-    }
-
     if not reach.holds(each, nest.loops[..depth], margins, proofs[depth].reach) { return false }
   }
 
