@@ -61,3 +61,4 @@
 - Each size gets exactly one integer, which may be typed as `10^9`. A second `--at` adds to the first.
 - Only the value is printed, as an integer or a fraction in lowest terms. Values outside the
   conditions are refused with the first condition that fails, even if the formula would be right.
+- A value is refused if it needs an exponent or a factorial above a billion, as `2^n` at 10^10 does.

@@ -1,7 +1,8 @@
 # closed-form
 
 Turns a sum of polynomials, powers and factorials into a short formula, by Gosper's algorithm. It
-prints the formula with a proof by induction, or explains why no formula of that kind exists.
+prints the formula with a proof by induction, or explains why no formula of that kind exists. It also
+sums nested loops with several sizes, and gives a formula's exact value.
 
 Build it with `stet release -o out/closed-form`, and then:
 
@@ -46,7 +47,7 @@ Build it with `stet release -o out/closed-form`, and then:
 - **The range** includes both ends. `--from` is an integer, 1 by default. `--to` is like `n`, `n - 1`
   or `2n + 1`, and is `n` by default.
 - **Variables** are single letters. The one in `--to` is the length, and the term's other one is the
-  index. There are no other unknowns, so `x^k` is refused.
+  index. Only `--for` allows other unknowns, and `x^k` is refused even there.
 - **The term** uses numbers, `+ - * / ^ !` and parentheses. A `*` can be left out, as in `2k(k + 1)`.
   Quote the term, so that the shell leaves it alone.
   - A power is anything to a whole number, or a number other than 0 to `a*k + b*n + c`.
@@ -59,13 +60,55 @@ Most sums take a few milliseconds. The work grows quickly with the degree, and w
 two factors: `k^1000` and `1/(k(k + 500))` take about 20 seconds, `1/(k^70 + 1)` about a minute, and
 a gap of a million won't finish.
 
+## Nested loops
+
+Give one `--for` for each loop, outermost first, in place of `--from` and `--to`:
+
+    $ out/closed-form c --for 'k = 1 to n' --for 'i = k to m'
+    The sum of c for k = 1 to n, for i = k to m is
+
+      c*n*(2*m - n + 1)/2
+
+    for all integers c, m and n with n >= 0 and m >= n - 1.
+
+A proof by induction for each loop follows, innermost first. Each shows why the conditions suffice.
+
+- **A loop** includes both ends. Any letter that isn't an index is an integer size. A limit is an
+  integer plus integer multiples of sizes and outer indexes, such as `2n - i + 1`.
+- **A single loop** that `--from` and `--to` could give, with the same index, gets their answer.
+- **Otherwise the term** uses polynomials in all the letters, and numbers other than 0 raised to
+  exponents that are shaped like limits, as in `c*(j - i)/2^(n - j)`. Any other divisor or factorial
+  with a letter is refused, even if it would cancel. These sums never get a verdict.
+- **An empty loop** runs no times. One formula can cover a loop that ends just one below its start,
+  as `j = i + 1 to n` does inside `i = 1 to n`, but not one that ends lower. The conditions rule that
+  out, and allow at least all the sizes at which every loop runs whenever it's reached.
+- **The limit** is that the conditions have to let all the sizes be large. A loop that would leave
+  only small sizes, or none, is refused and named. Inside `i = 1 to n`, that goes for `j = 2i to n`,
+  `j = i + 2 to n` and `j = i to 100`. So it does for a loop that's only kept from ending too low by
+  a long argument about divisibility, which the command can't follow.
+
+Six loops with a cubic term take under a second with up to six sizes. With twelve sizes, and limits
+that also use outer indexes, the report has 8 MB and takes about 5 seconds.
+
+## A value
+
+`--at` prints only the formula's exact value, as an integer or a fraction in lowest terms:
+
+    $ out/closed-form '(j - i)/2^j' --for 'i = 0 to n' --for 'j = i to 2n' --at 'n = 3'
+    107/32
+
+It takes one integer for each size, as in `'n = 10, m = 4'`, and refuses values outside the
+conditions. It works with `--from` and `--to` too, where a sum with no formula answers as usual.
+
 ## How far to trust it
 
 **Checked on every run.** The algebra in a report is read back from the text that's about to be
-printed. If a check ever fails, the command prints no formula and no verdict, and exits with 101. A
+printed. If a check ever fails, the command prints no formula, value or verdict, and exits with 101. A
 sum that's too large to check is refused.
 - The formula and each equation of its proof are exact identities, with both sides defined over the
   whole range.
+- For nested loops, each loop's equations are identities for all integers, and its total is the next
+  loop's term. The conditions use only sizes, and keep each loop from ending too low.
 - Each ratio takes its part of the term to the next one. With a formula, the parts add up to the
   term.
 - In a verdict, the part is all that the term has of one kind, A, B and C give its ratio, and no
@@ -74,8 +117,13 @@ sum that's too large to check is refused.
 - A verdict rules out only telescoping formulas just when the term changes with the length.
 
 **Proved.**
-- An answer on standard output is always the report of a formula or a verdict that passed its check.
-  A sum that's refused, or found to be undefined, gets neither.
+- An answer on standard output is always a report or a value, made from a formula or a verdict that
+  passed its check. A sum that's refused, or found to be undefined, gets none of these.
+- If a proof for nested loops passes, then wherever its conditions hold, no loop that's reached ends
+  more than one below its start. That's for integers of any size, and for the limits and conditions
+  as they were read. Reading them is only tested.
+- A value is given only after each condition was worked out and found to hold. The arithmetic for
+  that, and for the value, is only tested.
 - If a verdict passes, then no polynomial X with rational coefficients, of any degree, solves
   `A(k)*X(k + 1) - B(k - 1)*X(k) = C(k)`, for the A, B and C that were read back. The proof stops at
   that equation. Gosper's theorem, and that parts of different kinds can't cancel, are taken on
@@ -101,6 +149,10 @@ sum that's too large to check is refused.
   2048 in size, it uses the same root finder as the search.
 - That the search gets an answer past its check. Tests build terms that are known to telescope, and
   expect a formula for each.
+- The algebra for nested loops, which the check shares with the search, and which divisors it refuses.
+  Tests draw loops and terms, run the loops one pass at a time, and compare the formula, the value
+  and each line of the proof. They also test that the conditions allow enough, and that a refused
+  loop does end too low.
 - The rest of each report's wording, and that each checked text is put in its right place. Python
   reads whole reports with its own parser, adds up the sums, and solves the verdicts' equations
   again.
@@ -112,3 +164,7 @@ the answer. `simplify` turns an expression into `hypergeometric` terms and finds
 and `gosper` and `equation` are the algorithm. `proof`, `verdict` and `ratio` each write out a part
 of the answer and check it. `meaning`, `degrees` and `equation_lemmas` hold only lemmas and
 definitions for the claims.
+
+For loops, `nest` reads them and `expansion` multiplies the term out into a `multivariate` value.
+`coverage` finds the conditions, with `simplex`, and `telescoping` adds up each loop. `nest_proof` and
+`reach` write the proof and check it, with `bound`, and `nest_report` words it. `evaluation` is `--at`.
