@@ -316,6 +316,7 @@ test "the report names the sizes and their conditions" with scenarios {
       "for all integers a, b, c and d with b >= a - 1 and d >= c - 1",
     )
     expect_opening(over("i", ["i = n to n + 2"]), "3*(n + 1)", "for every integer n")
+    expect_opening(over("c", ["i = n to n + 2"]), "3*c", "for all integers c and n")
     expect_opening(over("i", ["i = 1 to 10"]), "55", "with no sizes and no conditions")
   })
 }

@@ -41,14 +41,13 @@ fn title(each: Loop) -> Text { "{each.index} = {show(each.first)} to {show(each.
 
 fn coverage(nest: Nest, found: NestProof) -> Text {
   conditions = found.conditions.map(each => "{each}").join(" and ")
-  match nest.sizes {
-    [] => "with no sizes and no conditions"
-    [only] => if conditions.is_empty() {
-      "for every integer {only}"
-    } else {
-      "for every integer {conditions}"
-    }
-    else => "for all integers {letters.listed(nest.sizes)}{if conditions.is_empty() { "" } else { " with {conditions}" }}"
+  sizes = letters.listed(nest.sizes)
+  match (nest.sizes.size, found.conditions.size) {
+    (0, 0) => "with no sizes and no conditions"
+    (1, 0) => "for every integer {sizes}"
+    (1, _) => "for every integer {conditions}"
+    (_, 0) => "for all integers {sizes}"
+    else => "for all integers {sizes} with {conditions}"
   }
 }
 
