@@ -87,7 +87,7 @@ A proof by induction for each loop follows, innermost first. Each shows why the 
   `j = i + 2 to n` and `j = i to 100`. So it does for a loop that's only kept from ending too low by
   a long argument about divisibility, which the command can't follow.
 
-Six loops with a cubic term take under a second with up to six sizes. With twelve sizes, and limits
+Six loops with a cubic term take a second or two at most with six sizes. With twelve sizes, and limits
 that also use outer indexes, the report has 8 MB and takes about 5 seconds.
 
 ## A value
