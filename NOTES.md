@@ -1,10 +1,9 @@
 # Notes
 
 ## Open questions about the spec
-- Which sizes are "only small"? Those that can't all be large at once. So `j = i to 1000` inside
-  `i = 1 to n` is refused, and so is `i = n to 10` by itself, though any negative n would do for it.
-- Which comes first, a wrong name in `--at` or a sum with no formula? An undefined or refused term is
-  reported first. Then a wrong `--at` is refused, even if the sum would have got a verdict.
+- Should `i = 1 to n by 2` get a formula? Its last value depends on whether n is odd, so it would
+  take rounding or cases, which no formula here has. It's refused and named, and I'm told to try 2n
+  or 2n + 1 in place of n.
 
 ## Rules that must always hold
 1. A formula that's printed equals my sum, for every length that it says it covers. For all sizes
@@ -16,6 +15,8 @@
 4. I'm told that there's no formula only if none of that kind exists, and I'm told which kind.
 5. A term that the command can't handle is refused. It's never misread, and never gets a verdict.
 6. Every ratio that I'm shown is true, and so is every reason that's given for a verdict.
+7. A step of 1, typed or not, has no effect on my formula, its conditions or a word of its proof.
+8. Wherever a report shows a loop whose step isn't 1, it shows the step too.
 
 ## Other rules that a user would notice
 - The term may use the length in polynomials and exponents, but not in `(n - k)!` or `1/(n - k)`.
@@ -43,22 +44,33 @@
 - A limit is an integer plus integer multiples of sizes and outer indexes. It may be typed in any
   form that multiplies out to that, but can't name its own index or an inner one. A repeated index
   is refused, and so is `--for` with `--from` or `--to`.
-- A single loop is answered just as `--from` and `--to` are, if they could give its range and would
-  pick its index. They'd pick k for the term `1`, so `1 --for 'i = 1 to n'` gets the report for loops.
+- A step has no letters and comes to an integer other than 0, so it may be typed as `2^3`. Any other
+  is refused with exit code 2, the loop's name and what a step has to be.
+- What's left over when the step divides `end - start` has to be the same for all sizes, and for all
+  values that the outer steps allow their indexes. Otherwise the loop is refused and named.
+- A single loop with a step of 1 is answered just as `--from` and `--to` are, if they could give its
+  range and would pick its index. They'd pick k for the term `1`, so `1 --for 'i = 1 to n'` gets the
+  report for loops.
 - Any other sum gets no verdict. Its term is made of polynomials, and powers of nonzero numbers with
   exponents shaped like limits. A divisor with a letter has to be typed as a product of numbers and
   such powers, and a factorial can't have a letter. Any other is refused and named, even if it cancels.
 - A part with no letter that's undefined, such as `1/0`, is reported with exit code 3.
-- The conditions keep each loop from ending more than one below its start whenever it's reached.
-  They allow all sizes at which every loop runs whenever it's reached, and none follows from the rest.
-- The outermost loop that leaves only small sizes, or none, is refused and named. That includes a
-  loop such as `i = 5 to 1`.
+- The conditions keep each loop from ending more than one step before its start whenever it's
+  reached. They allow all sizes at which every loop runs whenever it's reached, and none follows from
+  the rest.
+- The outermost loop that leaves only small sizes, or none, is refused and named. Sizes are only
+  small if they can't all be large at once. That includes `i = 5 to 1`, `i = n to 10` and
+  `i = 1 to n by -1`.
 - A letter that cancels, as c does in `i + c - c`, is still a size.
 - The report gives the sum, the formula, the sizes and the conditions, and then each loop's proof,
   innermost first. With several sizes, a formula's shared factors are taken out.
+- A loop's proof follows its own index, in the order that it runs. If the step isn't 1 or -1, it also
+  shows where the index stops.
 
 ### Values, which are asked for by `--at`
 - Each size gets exactly one integer, which may be typed as `10^9`. A second `--at` adds to the first.
+- An undefined or refused term is reported first. Then a wrong `--at` is refused, even if the sum
+  would have got a verdict.
 - Only the value is printed, as an integer or a fraction in lowest terms. Values outside the
   conditions are refused with the first condition that fails, even if the formula would be right.
 - A value is refused if it needs an exponent or a factorial above a billion, as `2^n` at 10^10 does.
