@@ -3,6 +3,7 @@ import ./coverage { TooNarrow }
 import ./evaluation
 import ./expansion { Trouble }
 import ./expression { Expression }
+import ./integers { integer }
 import ./letters
 import ./nest
 import ./problem { Range, Refusal }
@@ -47,14 +48,17 @@ pub fn about_loops(refusal: nest.Refusal) -> Text {
       "can't handle the limit {limit} in the loop {typed}. It has to be {limit_shape}"
     :inner_index(typed, index) =>
       "a limit of the loop {typed} uses {index}, which is neither a size nor an outer index"
+    :bad_step(typed) => "can't handle the step of the loop {typed}. A step has to be an integer other than 0, with no letters"
+    :uneven(typed) => "can't handle the loop {typed}.\n{no_verdict}"
   }
 }
 
 const limit_shape = "an integer plus integer multiples of letters, such as 2*n - i + 1"
 
 pub fn too_narrow(found: TooNarrow) -> Text {
+  room = if found.step == integer(1) { "one below" } else { "one step before" }
   """
-    can't handle the loop {found.typed}. A formula needs each loop to end at most one below its start, and this one would leave only small sizes, or none.
+    can't handle the loop {found.typed}. A formula needs each loop to end at most {room} its start, and this one would leave only small sizes, or none.
     {no_verdict}
     """
 }

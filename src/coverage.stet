@@ -1,19 +1,20 @@
-// Finds the sizes that a formula covers. A loop adds up S(last) - S(first - 1) only if its count
-// isn't negative, so the conditions have to keep every count from that whenever it's reached.
+// Finds the sizes that a formula covers. A loop adds up S(last) - S(first - step) only if its
+// count isn't negative, so the conditions have to keep every count from that whenever it's reached.
+import big { Integer }
 import ./affine { Affine }
 import ./integers { integer }
 import ./nest { Loop, Nest }
 import ./simplex
 
 // With this loop, the sizes couldn't all be large.
-pub data TooNarrow { typed: Text }
+pub data TooNarrow { typed: Text, step: Integer }
 
 // Returns values that the sizes mustn't make negative. None follows from the others.
 pub fn conditions(nest: Nest) -> List<Affine> {
   var found = List<Affine>()
   for depth, each in nest.loops {
     found.push(condition_for(each.count(), nest.loops[..depth], found) else continue)
-    if not allows_large_sizes(found) { fail TooNarrow { typed: each.typed } }
+    if not allows_large_sizes(found) { fail TooNarrow { typed: each.typed, step: each.step } }
   }
 
   for at in reverse 0..found.size {
@@ -34,7 +35,7 @@ fn condition_for(count: Affine, outer: [Loop], known: [Affine]) -> Affine? {
   var least = count
   for each in reverse outer {
     slope = least.slope(each.index)
-    extreme = if slope.negative { each.last } else { each.first }
+    extreme = if slope.negative != each.step.negative { each.last } else { each.first }
     least = least.add_multiple(slope, extreme.sub(Affine.of(each.index)))
   }
 

@@ -23,6 +23,12 @@ test "a loop may end one below its start" {
   expect_conditions(["i = 1 to n", "j = 1 to n - 1"], ["n"])
 }
 
+test "a loop that counts down may end one above its start" {
+  expect_conditions(["i = n to 1 by -1", "j = i + 1 to n"], ["n"])
+  expect_conditions(["i = 1 to n - 1", "j = i - 1 to 0 by -1"], ["n - 1"])
+  expect_conditions(["i = n to 1 by -1", "j = m to i by -1"], ["n", "m - n + 1"])
+}
+
 test "only the passes that reach a loop count" {
   expect_conditions(["i = 1 to n", "j = i + 1 to n", "k = i + 2 to n"], ["n"])
   expect_conditions(["i = 1 to n", "j = i + 1 to n", "k = i + 1 to m"], ["n", "m - n + 1"])
@@ -32,13 +38,16 @@ test "only the passes that reach a loop count" {
 
 test "a loop that leaves only small sizes, or none, is named" {
   typed = each("j = 2i to n", "j = i + 2 to n", "j = i to 1000", "j = 5 to 1", "j = m to 3")
-  expect conditions(nest.read("1", ["i = 1 to n", typed, "k = 1 to p"])) fails TooNarrow { typed }
+  expect conditions(nest.read("1", ["i = 1 to n", typed, "k = 1 to p"])) fails TooNarrow {
+    typed,
+    ..,
+  }
 }
 
 test "conditions that only clash together name the later loop" {
   typed = each("k = 2j to n", "k = j + 3 to n")
   clashing = nest.read("1", ["i = 1 to n", "j = 1 to m", "l = i + 1 to m", typed])
-  expect conditions(clashing) fails TooNarrow { typed }
+  expect conditions(clashing) fails TooNarrow { typed, .. }
 }
 
 fn is_met(margin: Affine, point: Map<Text, Int>) -> Bool {
@@ -52,7 +61,15 @@ fn is_met(margin: Affine, point: Map<Text, Int>) -> Bool {
 
 test "no count is negative inside the conditions, and some loop is empty outside them" (seed: Int) {
   var rng = random.new(seed)
-  typed = loops.draw(edit rng)
+  expect_right_conditions(loops.draw(edit rng))
+}
+
+test "the same goes for loops with steps" (seed: Int) {
+  var rng = random.new(seed)
+  expect_right_conditions(loops.draw_with_steps(edit rng))
+}
+
+fn expect_right_conditions(typed: [loops.Typed]) {
   found = conditions(nest.read("1", typed.map(each => each.text()))) catch TooNarrow { .. } {
     return
   }

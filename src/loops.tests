@@ -4,11 +4,14 @@ import random
 import ./model { Exact }
 import ./parser
 
-pub data Typed { index: Text, first: Text, last: Text }
+pub data Typed { index: Text, first: Text, last: Text, step: Int = 1 }
 
-pub fn Typed.text(self) -> Text { "{@index} = {@first} to {@last}" }
+pub fn Typed.text(self) -> Text {
+  "{@index} = {@first} to {@last}" + if @step == 1 { "" } else { " by {@step}" }
+}
 
-// `least_count` is the least `last - first + 1` of any loop that was reached.
+// `least_count` is the fewest passes of any loop that was reached. It's negative if one ended more
+// than a step before its start.
 pub data Run { total: Exact, least_count: Int }
 
 pub fn value(text: Str, point: Map<Text, Int>) -> Exact {
@@ -22,12 +25,14 @@ pub fn whole(text: Str, point: Map<Text, Int>) -> Int {
 pub fn run(term: Str, loops: [Typed], take point: Map<Text, Int>) -> Run {
   outer = loops.first() else return Run { total: value(term, point), least_count: Int.max_value() }
   (first, last) = (whole(outer.first, point), whole(outer.last, point))
-  var done = Run { total: model.exact(0), least_count: last - first + 1 }
-  for index in first..=last {
+  var done = Run { total: model.exact(0), least_count: (last - first).floor_div(outer.step) + 1 }
+  var index = first
+  while if outer.step > 0 { index <= last } else { index >= last } {
     point[outer.index] = index
     inner = run(term, loops[1..], point)
     done.total = done.total.plus(inner.total)
     done.least_count = min(done.least_count, inner.least_count)
+    index += outer.step
   }
 
   done
@@ -50,6 +55,16 @@ pub fn draw(edit rng: random.Rng) -> List<Typed> {
     index: names[depth + 2],
     first: draw_limit(edit rng, names[2..depth + 2], names[..2]),
     last: draw_limit(edit rng, names[..2], names[..depth + 2]),
+  })
+}
+
+pub fn draw_with_steps(edit rng: random.Rng) -> List<Typed> {
+  draw(edit rng).map(each => {
+    if rng.below(2) == 0 {
+      each
+    } else {
+      Typed { ..each, first: each.last, last: each.first, step: -1 }
+    }
   })
 }
 

@@ -407,3 +407,79 @@ test "a term that loops can't have is refused and named, and gets no verdict" wi
     expect run_command(over("j + 0/0", pairs)) == CommandResult { exit_code: 3, stderr }
   })
 }
+
+test "the proof for a loop that counts down follows its index down" with scenarios {
+  stdout = """
+    The sum of i for i = n to 1 by -1 is
+
+      n*(n + 1)/2
+
+    for every integer n >= 0.
+
+    Loop i = n to 1 by -1
+      Each pass adds
+        term(i) = i
+      Proof by induction that S(i) is the sum down to i, for i = n + 1, n, n - 1, ..., where
+        S(i) = (n - i + 1)*(i + n)/2
+      Base. The sum down to n + 1 is empty, and
+        S(n + 1) = (n - (n + 1) + 1)*((n + 1) + n)/2
+                 = 0
+      Step. For i = n, n - 1, n - 2, ...,
+        S(i) - S(i + 1) = (n - i + 1)*(i + n)/2 - (n - (i + 1) + 1)*((i + 1) + n)/2
+                        = i
+      That is term(i). So if S(i + 1) is the sum down to i + 1, then S(i) is the sum down to i.
+      Range. Whenever this loop is reached,
+        n >= 0 by the condition n >= 0
+      and so
+        start - end + 1 = n >= 0
+      So the end, 1, is at most n + 1, and the loop's total is
+        S(1) = (n - 1 + 1)*(1 + n)/2
+             = n*(n + 1)/2
+
+    Each equation in the proof was checked as an exact identity, and so were the conditions.
+
+    """
+  with_tool(() => {
+    expect run_command(over("i", ["i = n to 1 by -1"])) == CommandResult { stdout }
+  })
+}
+
+test "any loop may count down" with scenarios {
+  with_tool(() => {
+    insertion = over("1", ["i = 1 to n - 1", "j = i - 1 to 0 by -1"])
+    expect_opening(insertion, "n*(n - 1)/2", "for every integer n >= 1")
+    expect_value("{insertion} --at 'n = 100'", "4950")
+    substitution = over("2", ["i = n to 1 by -1", "j = i + 1 to n"])
+    expect_value("{substitution} --at 'n = 50'", "2450")
+    expect run_command(substitution).stdout.contains(" >= 0 inside the loop i = n to 1 by -1\n")
+    expect run_command("--help").stdout.contains(" by -1'")
+  })
+}
+
+test "a step of 1 changes nothing" with scenarios {
+  with_tool(() => {
+    term = each("k*k!", "1/k", "1/(k - 5)", "c*k")
+    expect run_command(over(term, ["k = 1 to n by 1"])) == run_command(over(term, ["k = 1 to n"]))
+    expect run_command(over("1", ["i = 1 to n by 1", "j = i + 1 to n by 1"]))
+      == run_command(over("1", pairs))
+    expect_value(over("k*k!", ["k = 1 to n by 1"]) + " --at 'n = 5'", "719")
+  })
+}
+
+test "a bad step is refused, and a loop with a step follows the rules for nested loops"
+    with scenarios {
+  with_tool(() => {
+    for typed in ["i = 1 to n by 0", "i = 0 to n by m", "i = 0 to n by 1/2"] {
+      expect_refused(
+        over("i", [typed]),
+        "the loop {typed}. A step has to be an integer other than 0, with no letters",
+      )
+    }
+
+    expect_refused(
+      over("i", ["i = 1 to n by -1"]),
+      "the loop i = 1 to n by -1. A formula needs each loop to end at most one step before its start",
+    )
+    expect_refused(over("k*k!", ["k = n to 1 by -1"]), "the factorial of k, in k!.")
+  })
+}

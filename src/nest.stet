@@ -1,20 +1,36 @@
 // The nested loops that the user asked about.
+import big { Integer }
 import ./affine { Affine, Point }
 import ./expansion
 import ./expression { Expression }
+import ./integers { integer }
 import ./letters { Letter }
 import ./multivariate { Multivariate }
+import ./parser
 import ./problem { Problem }
 
-// The index runs from `first` to `last`, which use only sizes and outer indexes.
-pub data Loop { index: Letter, first: Affine, last: Affine, typed: Text }
+// The index starts at `first`, and moves by `step` for as long as it hasn't passed `last`. The
+// limits use only sizes and outer indexes.
+pub data Loop { index: Letter, first: Affine, last: Affine, step: Integer, typed: Text }
+  where not step.is_zero()
 
 pub spec fn Loop.includes(self, point: Point) -> Bool {
-  @first.value(point) <= point[Int(@index)].value() <= @last.value(point)
+  (first, at, last) = (@first.value(point), point[Int(@index)].value(), @last.value(point))
+  if @step.value() > 0 { first <= at <= last } else { first >= at >= last }
+}
+
+// Moves a value of the index by this many steps.
+pub fn Loop.advance(self, from: Affine, steps: Int) -> Affine {
+  from.add_multiple(integer(steps), Affine.constant(@step))
+}
+
+// It's positive if the index gets to `from` before `to`.
+pub fn Loop.distance(self, from: Affine, to: Affine) -> Affine {
+  if @step.negative { from.sub(to) } else { to.sub(from) }
 }
 
 // How many times the loop runs, unless that's negative.
-pub fn Loop.count(self) -> Affine { @last.sub(@first).add_int(1) }
+pub fn Loop.count(self) -> Affine { @distance(@advance(@first, -1), @last) }
 
 // What can't be negative inside the loop. The last adds what only holds for integers: inside
 // j = 1 to 2i, i is at least 1 and not just 1/2.
@@ -25,7 +41,8 @@ pub fn Loop.margins(self) -> List<Affine> {
     }
   }
 
-  [Affine.of(@index).sub(@first), @last.sub(Affine.of(@index)), @last.sub(@first).tightened()]
+  at = Affine.of(@index)
+  [@distance(@first, at), @distance(at, @last), @distance(@first, @last).tightened()]
 }
 
 // Only `read` makes one, so the term is defined everywhere. The outermost loop comes first.
@@ -42,11 +59,14 @@ pub type Refusal =
   | repeated_index(Letter)
   | bad_limit(typed: Text, limit: Expression)
   | inner_index(typed: Text, Letter)
+  | bad_step(typed: Text)
+  | uneven(typed: Text)
 
 // Returns none unless there's one loop, and --from and --to could give its sum with its index.
 pub fn read_as_range(term_text: Str, loop_texts: [Text]) -> Problem? {
   [only] = loop_texts else return none
   header = read_header(only)
+  if header.step != integer(1) { return none }
   problem.read_with_index(term_text, "{header.index}", header.first, header.last)
 }
 
@@ -64,8 +84,11 @@ pub fn read(term_text: Str, loop_texts: [Text]) -> Nest {
       index: header.index,
       first: read_limit(header.first, indexes[depth..], header.typed),
       last: read_limit(header.last, indexes[depth..], header.typed),
+      step: header.step,
       typed: header.typed,
     })
+
+    if header.step.abs() != integer(1) { fail Refusal.uneven(header.typed) }
   }
 
   everything = Expression.sum([written] + headers.flat_map(header => [header.first, header.last]))
@@ -74,24 +97,32 @@ pub fn read(term_text: Str, loop_texts: [Text]) -> Nest {
 }
 
 // A loop whose limits haven't been examined.
-type Header { index: Letter, first: Expression, last: Expression, typed: Text }
+type Header { index: Letter, first: Expression, last: Expression, step: Integer, typed: Text }
 
 fn read_header(text: Str) -> Header {
   typed = text.trim()
   (name, some(limits)) = typed.cut('=') else fail Refusal.malformed(typed)
   index = letters.of(name.trim()) else fail Refusal.malformed(typed)
-  (first, last) = cut_at_to(limits) else fail Refusal.malformed(typed)
+  (first, rest) = cut_at_word(limits, "to") else fail Refusal.malformed(typed)
+  (last, step) = cut_at_word(rest, "by") else (rest, "1")
   Header {
     index,
     first: problem.parse("the start of the loop over {index}", first.trim()),
     last: problem.parse("the end of the loop over {index}", last.trim()),
+    step: read_step(step) else fail Refusal.bad_step(typed),
     typed,
   }
 }
 
-// `to` has to be a word of its own, so that `1 too` isn't read as `1 to o`.
-fn cut_at_to(limits: Str) -> (Str, Str)? {
-  (before, rest) = limits.cut_text("to")
+fn read_step(text: Str) -> Integer? {
+  written = parser.parse(text) catch _ { return none }
+  step = try expansion.to_integer(written)
+  if step.is_zero() { none } else { step }
+}
+
+// The word has to stand on its own, so that `1 too` isn't read as `1 to o`.
+fn cut_at_word(text: Str, word: Str) -> (Str, Str)? {
+  (before, rest) = text.cut_text(word)
   after = try rest
   if [before.last_bytes(1), after.first_bytes(1)].any(next => letters.of(next) is not none) {
     return none

@@ -13,8 +13,31 @@ test "a loop has an index, a start and an end" {
 
 test "a limit that can't be parsed is refused" {
   expect read("1", [
-    each("i = to n", "i = 1 to", "i = 1 to n by 2", "i = 1 to n to m"),
+    each(
+      "i = to n",
+      "i = 1 to",
+      "i = 1 to by 2",
+      "i = 1 to nby 2",
+      "i = 1 by 2 to n",
+      "i = 1 to n to m",
+    ),
   ]) fails problem.Refusal.unreadable(_, _, _)
+}
+
+test "a loop may end with a step" {
+  typed = each("i = b to y by -1", "i=b to(y)by-1", "i = b to y by 1 - 4/2")
+  sum = read("1", [typed])
+  expect sum.loops
+    == [Loop { index: 'i', first: Affine.of('b'), last: Affine.of('y'), step: integer(-1), typed }]
+
+  expect sum.sizes == ['b', 'y']
+}
+
+test "a step is an integer other than 0, with no letters" {
+  step = each("0", "1 - 1", "1/2", "1.5", "1/0", "m", "i", "m - m + 1", "two", "", "2 +", "1 by 1")
+  typed = "j = 1 to n by {step}".trim()
+  expect read("1", ["i = 1 to n", typed]) fails Refusal.bad_step(typed)
+  expect read_as_range("j", [typed]) fails Refusal.bad_step(typed)
 }
 
 test "a limit has only whole multiples of letters" {
@@ -41,6 +64,7 @@ test "one loop is a range if --from and --to could give it, with that index" {
     ("k", "k = m to n"),
     ("k", "k = 1 to 9"),
     ("k", "k = 1 to k"),
+    ("k", "k = 1 to n by -1"),
     ("k", "k = 1 to 10^10*n"),
   ] {
     expect read_as_range(term, [only]) is none

@@ -19,8 +19,8 @@ pub data LoopProof {
   reach: Reach,
   term: Text,         // what one pass adds
   partial_sum: Text,  // S(j), the sum up to j
-  base: Text,         // S just before the start, which is 0
-  difference: Text,   // S(j) - S(j - 1), which is the term
+  base: Text,         // S one step before the start, which is 0
+  difference: Text,   // S(j) - S(j - step), which is the term
   whole_sum: Text,    // S at the end, before it's tidied into the next loop's term or the formula
 }
 
@@ -65,9 +65,10 @@ type Uses { base: Expression, difference: Expression, whole_sum: Expression }
 
 fn Uses.of(partial_sum: Expression, around: Loop) -> Uses {
   index = "{around.index}"
+  previous = notation.write_affine(around.advance(Affine.of(around.index), -1))
   Uses {
-    base: partial_sum.with_value(index, notation.write_affine(around.first.add_int(-1))),
-    difference: :sum([partial_sum, :negative(partial_sum.shifted(index, -1))]),
+    base: partial_sum.with_value(index, notation.write_affine(around.advance(around.first, -1))),
+    difference: :sum([partial_sum, :negative(partial_sum.with_value(index, previous))]),
     whole_sum: partial_sum.with_value(index, notation.write_affine(around.last)),
   }
 }

@@ -37,7 +37,17 @@ pub fn value(nest: Nest, found: NestProof, point: Point) -> Text {
 }
 
 fn show(limit: Affine) -> Text { "{notation.write_affine(limit)}" }
-fn title(each: Loop) -> Text { "{each.index} = {show(each.first)} to {show(each.last)}" }
+
+fn title(each: Loop) -> Text {
+  step = if each.step == integer(1) { "" } else { " by {each.step}" }
+  "{each.index} = {show(each.first)} to {show(each.last)}{step}"
+}
+
+// The index's values from this one on, as if the loop had no end.
+fn onward(each: Loop, from: Affine) -> Text {
+  if each.step == integer(1) { return "every {each.index} >= {show(from)}" }
+  "{each.index} = {[0, 1, 2].map(steps => show(each.advance(from, steps))).join(", ")}, ..."
+}
 
 fn coverage(nest: Nest, found: NestProof) -> Text {
   conditions = found.conditions.map(each => "{each}").join(" and ")
@@ -53,7 +63,9 @@ fn coverage(nest: Nest, found: NestProof) -> Text {
 
 fn induction(nest: Nest, found: NestProof, depth: Size) -> Text {
   (each, proof) = (nest.loops[depth], found.loops[depth])
-  (j, before) = (each.index, show(each.first.add_int(-1)))
+  (j, before) = (each.index, each.advance(each.first, -1))
+  previous = show(each.advance(Affine.of(j), -1))
+  sum_to = if each.step.negative { "sum down to" } else { "sum up to" }
   pass = if nest.loops.get(depth + 1) is some(inner) {
     "Each pass adds the total of the loop over {inner.index},"
   } else {
@@ -64,13 +76,13 @@ fn induction(nest: Nest, found: NestProof, depth: Size) -> Text {
     Loop {title(each)}
       {pass}
         term({j}) = {proof.term}
-      Proof by induction that S({j}) is the sum up to {j}, for every {j} >= {before}, where
+      Proof by induction that S({j}) is the {sum_to} {j}, for {onward(each, before)}, where
         S({j}) = {proof.partial_sum}
-      Base. The sum up to {before} is empty, and
-    {chain("S({before})", [proof.base, "0"])}
-      Step. For every {j} >= {show(each.first)},
-    {chain("S({j}) - S({j} - 1)", [proof.difference, proof.term])}
-      That is term({j}). So if S({j} - 1) is the sum up to {j} - 1, then S({j}) is the sum up to {j}.
+      Base. The {sum_to} {show(before)} is empty, and
+    {chain("S({show(before)})", [proof.base, "0"])}
+      Step. For {onward(each, each.first)},
+    {chain("S({j}) - S({previous})", [proof.difference, proof.term])}
+      That is term({j}). So if S({previous}) is the {sum_to} {previous}, then S({j}) is the {sum_to} {j}.
     {range(nest, found, depth)}
     {chain("S({show(each.last)})", [proof.whole_sum, found.total(depth)])}
     """
@@ -97,21 +109,22 @@ fn range(nest: Nest, found: NestProof, depth: Size) -> Text {
   }
 
   if bound.weights.any(weight => not weight.is_zero()) { text.add("\n  and so") }
-  count = if bound.scale == integer(1) {
-    "end - start + 1"
+  (count, side) = if each.step.negative {
+    ("start - end + 1", "most")
   } else {
-    "{bound.scale}*(end - start + 1)"
+    ("end - start + 1", "least")
   }
 
+  scaled = if bound.scale == integer(1) { "{count}" } else { "{bound.scale}*({count})" }
   rounding = if bound.rest.negative {
-    "\n  But end - start + 1 is an integer, so it's at least 0."
+    "\n  But {count} is an integer, so it's at least 0."
   } else {
     ""
   }
 
   """
     {text}
-    {chain(count, [reach.scaled_count, reach.addends])} >= {bound.rest}{rounding}
-      So the end, {show(each.last)}, is at least {show(each.first.add_int(-1))}, and the loop's total is
+    {chain(scaled, [reach.scaled_count, reach.addends])} >= {bound.rest}{rounding}
+      So the end, {show(each.last)}, is at {side} {show(each.advance(each.first, -1))}, and the loop's total is
     """
 }

@@ -1,5 +1,5 @@
 // The part of a loop's proof that shows why the conditions suffice for it: whenever the loop is
-// reached, it ends at most one below its start.
+// reached, it ends at most one step before its start.
 import big { Integer }
 import ./affine { Affine, Point }
 import ./bound { Bound }
@@ -62,11 +62,13 @@ fn facts_inside(outer: [Loop], conditions: [Affine]) -> List<Affine> {
   conditions + outer.flat_map(each => each.margins())
 }
 
-// Wherever the conditions are met and the loop is reached, it ends at most one below its start.
+// Wherever the conditions are met and the loop is reached, it ends at most one step before its
+// start.
 pub spec fn never_ends_too_low(inner: Loop, outer: [Loop], conditions: [Affine]) -> Bool {
   every point: Point {
     if is_reached(outer, conditions, point) {
-      inner.last.value(point) >= inner.first.value(point) - 1
+      (last, before) = (inner.last.value(point), inner.first.value(point) - inner.step.value())
+      if inner.step.value() > 0 { last >= before } else { last <= before }
     }
   }
 }

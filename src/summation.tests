@@ -131,7 +131,15 @@ test "factors that are far apart get an answer, or are refused as too large" {
 
 test "wherever its conditions hold, a formula is what the loops add up" (seed: Int) {
   var rng = random.new(seed)
-  typed = loops.draw(edit rng)
+  expect_what_loops_add(loops.draw(edit rng), edit rng)
+}
+
+test "so it is for loops with steps" (seed: Int) {
+  var rng = random.new(seed)
+  expect_what_loops_add(loops.draw_with_steps(edit rng), edit rng)
+}
+
+fn expect_what_loops_add(typed: [loops.Typed], edit rng: random.Rng) {
   term = loops.draw_term(edit rng, typed.size, depth: 1)
   found = solve_nest(nest.read(term, typed.map(each => each.text()))) catch coverage.TooNarrow(_) {
     return

@@ -6,29 +6,31 @@ import ./multivariate { Monomial, Multivariate }
 import ./nest { Loop }
 import ./rational { Rational }
 
-// Returns the S whose differences S(j) - S(j - 1) are the term, and that's 0 before the start.
+// Returns the S whose differences S(j) - S(j - step) are the term, and that's 0 before the start.
 pub fn partial_sum(term: Multivariate, around: Loop) -> Multivariate {
-  previous = Affine.of(around.index).add_int(-1)
+  previous = around.advance(Affine.of(around.index), -1)
   var total = Multivariate.zero(), missing = term
   while not missing.is_zero() {
-    guess = match_leading_part(missing, around.index)
+    guess = match_leading_part(missing, around)
     missing = missing.sub(guess).add(substitute(guess, around.index, previous))
     total = total.add(guess)
   }
 
-  total.sub(substitute(total, around.index, around.first.add_int(-1)))
+  total.sub(substitute(total, around.index, around.advance(around.first, -1)))
 }
 
-// The differences of j^(d + 1) begin with (d + 1)*j^d, and those of j^d*b^j with (1 - 1/b)*j^d*b^j.
-fn match_leading_part(term: Multivariate, index: Letter) -> Multivariate {
+// With a step of s, the differences of j^d*b^j begin with (1 - 1/b^s)*j^d*b^j. If b^s is 1, those
+// of j^(d + 1)*b^j begin with s*(d + 1)*j^d*b^j.
+fn match_leading_part(term: Multivariate, around: Loop) -> Multivariate {
+  index = around.index
   var guess = Multivariate.zero()
   for monomial, coefficient in term.leading_part(index).terms {
-    base = monomial.base(index)
-    if base.is_one() {
-      share = Rational.of(1, monomial.degree(index) + 1)
+    growth = monomial.base(index).pow(around.step)
+    if growth.is_one() {
+      share = Rational(integer(1), around.step.mul_int(monomial.degree(index) + 1))
       guess.include(coefficient.mul(share), monomial.mul(Monomial.of(index, 1)))
     } else {
-      guess.include(coefficient.mul(Rational.of(1).sub(base.reciprocal()).reciprocal()), monomial)
+      guess.include(coefficient.mul(Rational.of(1).sub(growth.reciprocal()).reciprocal()), monomial)
     }
   }
 
