@@ -120,6 +120,12 @@ pub fn Affine.scale(self, factor: Integer) -> Affine {
 pub fn Affine.sub(self, other: Affine) -> Affine { @add_multiple(integer(-1), other) }
 pub fn Affine.add_int(self, n: Int) -> Affine { Affine { ..self, offset: @offset.add_int(n) } }
 
+// Returns none unless it's the same at every point. It has the divisor's sign.
+pub fn Affine.remainder(self, divisor: Integer) -> Integer? {
+  if not @slopes.all(slope => integers.divides(divisor, slope)) { return none }
+  (try @offset.div_rem_floor(divisor)).remainder
+}
+
 // Divides out the slopes' common factor, and keeps the integer points where it's negative.
 pub fn Affine.tightened(self) -> Affine {
   claim every point: Point { (result.value(point) < 0) == (@value(point) < 0) }

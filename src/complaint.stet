@@ -49,7 +49,10 @@ pub fn about_loops(refusal: nest.Refusal) -> Text {
     :inner_index(typed, index) =>
       "a limit of the loop {typed} uses {index}, which is neither a size nor an outer index"
     :bad_step(typed) => "can't handle the step of the loop {typed}. A step has to be an integer other than 0, with no letters"
-    :uneven(typed) => "can't handle the loop {typed}.\n{no_verdict}"
+    :uneven(typed) => """
+      can't handle the loop {typed}. Its last value would need rounding, since its step doesn't always leave the same remainder of end - start. With a step of 2, for example, try 2n or 2n + 1 in place of n.
+      {no_verdict}
+      """
   }
 }
 

@@ -1,5 +1,6 @@
-// Finds the sizes that a formula covers. A loop adds up S(last) - S(first - step) only if its
-// count isn't negative, so the conditions have to keep every count from that whenever it's reached.
+// Finds the sizes that a formula covers. A loop adds up S(stop) - S(first - step) only if its
+// travel isn't negative, so the conditions have to keep every travel from that whenever it's
+// reached.
 import big { Integer }
 import ./affine { Affine }
 import ./integers { integer }
@@ -10,10 +11,10 @@ import ./simplex
 pub data TooNarrow { typed: Text, step: Integer }
 
 // Returns values that the sizes mustn't make negative. None follows from the others.
-pub fn conditions(nest: Nest) -> List<Affine> {
+pub fn conditions(sum: Nest) -> List<Affine> {
   var found = List<Affine>()
-  for depth, each in nest.loops {
-    found.push(condition_for(each.count(), nest.loops[..depth], found) else continue)
+  for depth, each in sum.loops {
+    found.push(condition_for(each, sum.loops[..depth], found) else continue)
     if not allows_large_sizes(found) { fail TooNarrow { typed: each.typed, step: each.step } }
   }
 
@@ -27,20 +28,27 @@ pub fn conditions(nest: Nest) -> List<Affine> {
 }
 
 // Returns none if the conditions that are known already suffice.
-fn condition_for(count: Affine, outer: [Loop], known: [Affine]) -> Affine? {
-  facts = known + outer.flat_map(each => each.margins())
-  if simplex.lower_bound(count, facts) is some(bound) and bound.shows(count, facts) { return none }
+fn condition_for(inner: Loop, outer: [Loop], known: [Affine]) -> Affine? {
+  (travel, facts) = (inner.travel(outer), nest.facts_inside(outer, known))
+  if simplex.lower_bound(travel, facts) is some(bound) and bound.shows(travel, facts) {
+    return none
+  }
 
-  // This is the least count if every outer loop runs whenever it's reached.
-  var least = count
-  for each in reverse outer {
+  // This is the least travel if every outer loop runs whenever it's reached.
+  var least = travel
+  for depth, each in reverse outer {
     slope = least.slope(each.index)
-    extreme = if slope.negative != each.step.negative { each.last } else { each.first }
+    extreme = if slope.negative != each.step.negative {
+      each.stop(outer[..depth])
+    } else {
+      each.first
+    }
+
     least = least.add_multiple(slope, extreme.sub(Affine.of(each.index)))
   }
 
   // If one doesn't, that extreme may never be reached, which leaves some room.
-  room = simplex.lower_bound(count.sub(least), facts) else panic("the limits give the bound 0")
+  room = simplex.lower_bound(travel.sub(least), facts) else panic("the limits give the bound 0")
   least.sub(Affine.constant(integers.floor_quotient(room.rest.neg(), room.scale))).tightened()
 }
 

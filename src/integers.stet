@@ -38,6 +38,10 @@ pub fn exact_quotient(dividend: Integer, divisor: Integer) -> Integer? {
   if division.remainder.is_zero() { division.quotient } else { none }
 }
 
+pub fn divides(divisor: Integer, dividend: Integer) -> Bool {
+  exact_quotient(dividend, divisor) is not none
+}
+
 // Divides by a number that's known to be a factor.
 pub fn cancel(dividend: Integer, factor: Integer) -> Integer {
   exact_quotient(dividend, factor) else panic("only a factor is canceled")

@@ -58,14 +58,24 @@ pub fn draw(edit rng: random.Rng) -> List<Typed> {
   })
 }
 
+// Each loop has a stop. Its ends are a multiple of its step apart, plus a number, though that may
+// rest on how far an outer index has moved.
 pub fn draw_with_steps(edit rng: random.Rng) -> List<Typed> {
-  draw(edit rng).map(each => {
-    if rng.below(2) == 0 {
-      each
-    } else {
-      Typed { ..each, first: each.last, last: each.first, step: -1 }
+  var typed = List<Typed>()
+  for plain in draw(edit rng) {
+    step = [1, -1, 2, -2, 3, -4][rng.below(6)]
+    first = if step > 0 { plain.first } else { plain.last }
+    var last =
+      "{first} + {step}*({plain.last} - ({plain.first})) + {step.sign() * rng.below(step.abs())}"
+    if rng.below(2) == 0
+        and rng.choice(typed.filter(each => each.step % step == 0)) is some(outer) {
+      last.add(" + {outer.index} - ({outer.first})")
     }
-  })
+
+    typed.push(Typed { index: plain.index, first, last, step })
+  }
+
+  typed
 }
 
 // Most limits are like those of real loops, so that few are refused.

@@ -16,7 +16,7 @@ import ./summation
 //
 // For example: closed-form 'k*k!', or closed-form 'n - i' --from 0 --to 'n - 1'
 // For nested loops: closed-form 1 --for 'i = 1 to n' --for 'j = i + 1 to n'
-// A loop may end with a step, an integer other than 0: closed-form i --for 'i = n to 1 by -1'
+// A loop may end with a step, an integer other than 0: closed-form i --for 'i = 1 to 2n - 1 by 2'
 // It exits with 0 for a formula, 1 if there is none, 2 if it refuses and 3 for an undefined term.
 data Options {
   term: cli.AnyText,

@@ -452,7 +452,6 @@ test "any loop may count down" with scenarios {
     substitution = over("2", ["i = n to 1 by -1", "j = i + 1 to n"])
     expect_value("{substitution} --at 'n = 50'", "2450")
     expect run_command(substitution).stdout.contains(" >= 0 inside the loop i = n to 1 by -1\n")
-    expect run_command("--help").stdout.contains(" by -1'")
   })
 }
 
@@ -481,5 +480,62 @@ test "a bad step is refused, and a loop with a step follows the rules for nested
       "the loop i = 1 to n by -1. A formula needs each loop to end at most one step before its start",
     )
     expect_refused(over("k*k!", ["k = n to 1 by -1"]), "the factorial of k, in k!.")
+  })
+}
+
+test "the proof for a longer step shows where the index stops" with scenarios {
+  section = """
+    Loop j = i to 2*n by 2
+      Each pass adds
+        term(j) = 2
+      Proof by induction that S(j) is the sum up to j, for j = i - 2, i, i + 2, ..., where
+        S(j) = j - i + 2
+      Base. The sum up to i - 2 is empty, and
+        S(i - 2) = (i - 2) - i + 2
+                 = 0
+      Step. For j = i, i + 2, i + 4, ...,
+        S(j) - S(j - 2) = (j - i + 2) - ((j - 2) - i + 2)
+                        = 2
+      That is term(j). So if S(j - 2) is the sum up to j - 2, then S(j) is the sum up to j.
+      Stop. Let stop = 2*n - 1. It hasn't passed the end, but one more step would.
+      Whenever this loop is reached,
+        i - 1 is a multiple of 2 inside the loop i = 1 to 2*n by 2
+      and so
+        stop - start = 2*n - i - 1
+                     = (2*n - 2) - (i - 1)
+      is a multiple of 2. So the stop is a whole number of steps from the start.
+      Range. Whenever this loop is reached,
+        2*n - i - 1 >= 0 inside the loop i = 1 to 2*n by 2
+      and so
+        stop - start + 2 = 2*n - i + 1
+                         = (2*n - i - 1) + 2 >= 2
+      So the stop, 2*n - 1, is at least i - 2, and the loop's total is
+        S(2*n - 1) = (2*n - 1) - i + 2
+                   = 2*n - i + 1
+
+    Loop i = 1 to 2*n by 2
+    """
+  with_tool(() => {
+    report = run_command(over("2", ["i = 1 to 2n by 2", "j = i to 2n by 2"])).stdout
+    expect report.starts_with("The sum of 2 for i = 1 to 2*n by 2, for j = i to 2*n by 2 is\n")
+    expect report.contains(section)
+  })
+}
+
+test "a loop may count by any step, if its last value needs no rounding" with scenarios {
+  with_tool(() => {
+    odd = over("i", ["i = 1 to 2n - 1 by 2"])
+    expect_opening(odd, "n^2", "for every integer n >= 0")
+    expect_value("{odd} --at 'n = 10'", "100")
+    expect_refused("{odd} --at 'n = -1'", "condition n >= 0")
+    expect_value(over("j/2^i", ["i = 3n to 0 by -3", "j = 1 to i"]) + " --at 'n = 2'", "69/64")
+    expect_value(
+      over("i*j", ["i = 0 to m", "j = i to i + 4n by 4"]) + " --at 'm = 3, n = 2'",
+      "114",
+    )
+    expect_value(over("10^i", ["i = 10 to 1 by -3"]) + " --at ''", "10010010010")
+    expect_value(over("i", ["i = 1 to 10^30*n by 10^30"]) + " --at 'n = 2'", "1{"0".repeat(29)}2")
+    expect_refused(over("i", ["i = 1 to n by 2"]), "the loop i = 1 to n by 2. Its last value would")
+    expect run_command("--help").stdout.contains(" by 2'")
   })
 }

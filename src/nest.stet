@@ -8,6 +8,7 @@ import ./letters { Letter }
 import ./multivariate { Multivariate }
 import ./parser
 import ./problem { Problem }
+import ./stride
 
 // The index starts at `first`, and moves by `step` for as long as it hasn't passed `last`. The
 // limits use only sizes and outer indexes.
@@ -16,8 +17,11 @@ pub data Loop { index: Letter, first: Affine, last: Affine, step: Integer, typed
 
 pub spec fn Loop.includes(self, point: Point) -> Bool {
   (first, at, last) = (@first.value(point), point[Int(@index)].value(), @last.value(point))
-  if @step.value() > 0 { first <= at <= last } else { first >= at >= last }
+  (at - first) % @step.value() == 0
+    and if @step.value() > 0 { first <= at <= last } else { first >= at >= last }
 }
+
+pub fn Loop.skips(self) -> Bool { @step.abs() != integer(1) }
 
 // Moves a value of the index by this many steps.
 pub fn Loop.advance(self, from: Affine, steps: Int) -> Affine {
@@ -29,23 +33,55 @@ pub fn Loop.distance(self, from: Affine, to: Affine) -> Affine {
   if @step.negative { from.sub(to) } else { to.sub(from) }
 }
 
-// How many times the loop runs, unless that's negative.
-pub fn Loop.count(self) -> Affine { @distance(@advance(@first, -1), @last) }
+pub fn Loop.moved(self) -> Affine { @distance(@first, Affine.of(@index)) }
+
+// The last value that the index takes, if the loop runs: i = 1 to 2n by 2 stops at 2n - 1. Returns
+// none if no one formula gives it, as for i = 1 to n by 2.
+fn Loop.find_stop(self, outer: [Loop]) -> Affine? {
+  if not @skips() { return @last }
+  @last.sub(Affine.constant((try stride.divide(@last.sub(@first), @step, outer)).remainder))
+}
+
+pub fn Loop.stop(self, outer: [Loop]) -> Affine {
+  @find_stop(outer) else panic("a loop with no stop was refused")
+}
+
+pub fn Loop.span(self, outer: [Loop]) -> Affine { @distance(@first, @stop(outer)) }
+
+// How many times the loop runs, unless that's negative, times the size of its step.
+pub fn Loop.travel(self, outer: [Loop]) -> Affine { @distance(@advance(@first, -1), @stop(outer)) }
 
 // What can't be negative inside the loop. The last adds what only holds for integers: inside
 // j = 1 to 2i, i is at least 1 and not just 1/2.
-pub fn Loop.margins(self) -> List<Affine> {
+pub fn Loop.margins(self, outer: [Loop]) -> List<Affine> {
   claim every point: Point {
-    if @includes(point) {
+    if @includes(point) and outer.all(each => each.includes(point)) {
       every margin in result { margin.value(point) >= 0 }
     }
   }
 
-  at = Affine.of(@index)
-  [@distance(@first, at), @distance(at, @last), @distance(@first, @last).tightened()]
+  [@moved(), @distance(Affine.of(@index), @stop(outer)), @span(outer).tightened()]
 }
 
-// Only `read` makes one, so the term is defined everywhere. The outermost loop comes first.
+// The conditions, and then each loop's margins.
+pub fn facts_inside(loops: [Loop], conditions: [Affine]) -> List<Affine> {
+  claim every point: Point {
+    if is_reached(loops, conditions, point) {
+      every fact in result { fact.value(point) >= 0 }
+    }
+  }
+
+  var facts = copy conditions
+  for depth, each in loops { facts.append(each.margins(loops[..depth])) }
+  facts
+}
+
+pub spec fn is_reached(outer: [Loop], conditions: [Affine], point: Point) -> Bool {
+  conditions.all(margin => margin.value(point) >= 0) and outer.all(each => each.includes(point))
+}
+
+// Only `read` makes one, so the term is defined everywhere and each loop has a stop. The outermost
+// loop comes first.
 pub type Nest {
   pub readonly written: Expression,
   pub readonly term: Multivariate,
@@ -88,7 +124,7 @@ pub fn read(term_text: Str, loop_texts: [Text]) -> Nest {
       typed: header.typed,
     })
 
-    if header.step.abs() != integer(1) { fail Refusal.uneven(header.typed) }
+    if loops[depth].find_stop(loops[..depth]) is none { fail Refusal.uneven(header.typed) }
   }
 
   everything = Expression.sum([written] + headers.flat_map(header => [header.first, header.last]))

@@ -2,7 +2,8 @@ test "the loops are read, and every other letter is a size" {
   nest = read("c*(j - i) + b - b", ["i=1to n", " j = 2(i + t) - 1 to o "])
   expect nest.sizes == ['b', 'c', 'n', 'o', 't']
   expect nest.loops.map(each => each.index) == ['i', 'j']
-  expect nest.loops[1].count() == expansion.to_affine(problem.parse("", "o - 2i - 2t + 2"))
+  expect nest.loops[1].travel(nest.loops[..1])
+    == expansion.to_affine(problem.parse("", "o - 2i - 2t + 2"))
 }
 
 test "a loop has an index, a start and an end" {
@@ -40,6 +41,26 @@ test "a step is an integer other than 0, with no letters" {
   expect read_as_range("j", [typed]) fails Refusal.bad_step(typed)
 }
 
+test "a loop stops at the last value that hasn't passed its end" {
+  for (typed, stop) in [
+    ("j = 10 to 1 by -3", "1"),
+    ("j = 10 to -1 by -3", "1"),
+    ("j = 1 to 2n by 2", "2n - 1"),
+    ("j = 1 to 0 by 5", "-4"),
+    ("j = n to n + 7 by 4", "n + 4"),
+    ("j = 0 to i by 2", "i - 1"),
+    ("j = 2i to 1 by -4", "2"),
+  ] {
+    loops = read("1", ["i = 1 to 2n by 2", typed]).loops
+    expect loops[1].stop(loops[..1]) == expansion.to_affine(parser.parse(stop))
+  }
+}
+
+test "a loop whose last value would need rounding is refused" {
+  typed = each("j = 1 to n by 2", "j = 2n to 0 by -4", "j = 1 to i by 3", "j = i to n by 2")
+  expect read("1", ["i = 1 to 2n by 2", typed]) fails Refusal.uneven(typed)
+}
+
 test "a limit has only whole multiples of letters" {
   limit = each("n/2", "1/2", "n*i", "i^2", "2^i", "n!", "n*n/n", "n + 0/0", "n + 0/i")
   inner = each("j = 1 to {limit}", "j = {limit} to n")
@@ -65,6 +86,7 @@ test "one loop is a range if --from and --to could give it, with that index" {
     ("k", "k = 1 to 9"),
     ("k", "k = 1 to k"),
     ("k", "k = 1 to n by -1"),
+    ("k", "k = 1 to 2n by 2"),
     ("k", "k = 1 to 10^10*n"),
   ] {
     expect read_as_range(term, [only]) is none

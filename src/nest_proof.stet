@@ -5,6 +5,7 @@ import ./affine { Affine }
 import ./condition { Condition }
 import ./expansion { Trouble, expand }
 import ./expression { Expression }
+import ./landing { Landing }
 import ./multivariate { Multivariate }
 import ./nest { Loop, Nest }
 import ./notation
@@ -16,12 +17,13 @@ import ./telescoping
 pub data NestProof { formula: Text, conditions: List<Condition>, loops: List<LoopProof> }
 
 pub data LoopProof {
+  landing: Landing? = none,
   reach: Reach,
   term: Text,         // what one pass adds
   partial_sum: Text,  // S(j), the sum up to j
   base: Text,         // S one step before the start, which is 0
   difference: Text,   // S(j) - S(j - step), which is the term
-  whole_sum: Text,    // S at the end, before it's tidied into the next loop's term or the formula
+  whole_sum: Text,    // S at the stop, before it's tidied into the next loop's term or the formula
 }
 
 // What the loop at this depth adds up to.
@@ -33,28 +35,30 @@ pub fn NestProof.total(self, depth: Size) -> Str {
 pub fn write(nest: Nest, margins: [Affine]) -> NestProof {
   var total = nest.term, proofs = List<LoopProof>()
 
-  // A sum is 0 where it has no terms, so a loop's count is often a factor.
-  var counts = List<Affine>()
+  // A sum is 0 where it has no terms, so a loop's travel is often a factor.
+  var travels = List<Affine>()
   for depth, each in reverse nest.loops {
+    outer = nest.loops[..depth]
     partial_sum = telescoping.partial_sum(total, each)
-    so_far = Loop { ..each, last: Affine.of(each.index) }.count()
-    written = notation.write_multivariate(partial_sum, [so_far] + copy counts)
-    uses = Uses.of(written, each)
+    so_far = each.distance(each.advance(each.first, -1), Affine.of(each.index))
+    written = notation.write_multivariate(partial_sum, [so_far] + copy travels)
+    uses = Uses.of(written, each, outer)
     proofs.insert(0, LoopProof {
-      reach: reach.write(each, nest.loops[..depth], margins),
-      term: "{notation.write_multivariate(total, counts)}",
+      landing: landing.write(each, outer),
+      reach: reach.write(each, outer, margins),
+      term: "{notation.write_multivariate(total, travels)}",
       partial_sum: "{written}",
       base: "{uses.base}",
       difference: "{uses.difference}",
       whole_sum: "{uses.whole_sum}",
     })
 
-    total = telescoping.substitute(partial_sum, each.index, each.last)
-    counts.push(each.count())
+    total = telescoping.substitute(partial_sum, each.index, each.stop(outer))
+    travels.push(each.travel(outer))
   }
 
   NestProof {
-    formula: "{notation.write_multivariate(total, counts)}",
+    formula: "{notation.write_multivariate(total, travels)}",
     conditions: margins.map(condition.write),
     loops: proofs,
   }
@@ -63,13 +67,13 @@ pub fn write(nest: Nest, margins: [Affine]) -> NestProof {
 // The three ways that a proof uses S, with nothing simplified.
 type Uses { base: Expression, difference: Expression, whole_sum: Expression }
 
-fn Uses.of(partial_sum: Expression, around: Loop) -> Uses {
+fn Uses.of(partial_sum: Expression, around: Loop, outer: [Loop]) -> Uses {
   index = "{around.index}"
   previous = notation.write_affine(around.advance(Affine.of(around.index), -1))
   Uses {
     base: partial_sum.with_value(index, notation.write_affine(around.advance(around.first, -1))),
     difference: :sum([partial_sum, :negative(partial_sum.with_value(index, previous))]),
-    whole_sum: partial_sum.with_value(index, notation.write_affine(around.last)),
+    whole_sum: partial_sum.with_value(index, notation.write_affine(around.stop(outer))),
   }
 }
 
@@ -90,8 +94,9 @@ fn all_hold(nest: Nest, proof: NestProof) -> Bool {
   var term = expand(nest.written)
   if proof.loops.last() is some(innermost) and read(innermost.term) != term { return false }
   for depth, each in reverse nest.loops {
-    total = read(proof.total(depth))
-    if not equations_hold(each, proof.loops[depth], term, total) { return false }
+    (outer, total) = (nest.loops[..depth], read(proof.total(depth)))
+    if not landing.holds(each, outer, proof.loops[depth].landing) { return false }
+    if not equations_hold(each, outer, proof.loops[depth], term, total) { return false }
     term = total
   }
 
@@ -123,8 +128,14 @@ spec fn suffice(nest: Nest, margins: [Affine]) -> Bool {
   }
 }
 
-fn equations_hold(around: Loop, proof: LoopProof, term: Multivariate, total: Multivariate) -> Bool {
-  uses = Uses.of(parser.parse(proof.partial_sum), around)
+fn equations_hold(
+  around: Loop,
+  outer: [Loop],
+  proof: LoopProof,
+  term: Multivariate,
+  total: Multivariate,
+) -> Bool {
+  uses = Uses.of(parser.parse(proof.partial_sum), around, outer)
   both_equal(uses.base, proof.base, Multivariate.zero())
     and both_equal(uses.difference, proof.difference, term)
     and both_equal(uses.whole_sum, proof.whole_sum, total)

@@ -46,7 +46,7 @@ test "the conditions have to be about the sizes, and have to suffice" {
 
   // This would excuse a loop that ends far below its start.
   steep = pairs(inner: "j = 2i to n")
-  expect not holds(steep, write(steep, [Affine.of('n'), steep.loops[1].count()]))
+  expect not holds(steep, write(steep, [Affine.of('n'), steep.loops[1].travel(steep.loops[..1])]))
 }
 
 test "a proof for one sum doesn't pass for another" {
@@ -58,4 +58,12 @@ test "a proof for one sum doesn't pass for another" {
   )
 
   expect not holds(other, proof_of(pairs()))
+}
+
+test "a proof doesn't pass for another step, or without its landing" {
+  (sum, other) = (pairs(inner: "j = 0 to 6i by 2"), "j = 0 to 6i by {each(1, 3, -2)}")
+  var proof = proof_of(sum)
+  expect holds(sum, proof) and not holds(pairs(inner: other), proof)
+  proof.loops[1].landing = none
+  expect not holds(sum, proof)
 }

@@ -83,19 +83,49 @@ fn induction(nest: Nest, found: NestProof, depth: Size) -> Text {
       Step. For {onward(each, each.first)},
     {chain("S({j}) - S({previous})", [proof.difference, proof.term])}
       That is term({j}). So if S({previous}) is the {sum_to} {previous}, then S({j}) is the {sum_to} {j}.
-    {range(nest, found, depth)}
-    {chain("S({show(each.last)})", [proof.whole_sum, found.total(depth)])}
+    {landing(nest, found, depth)}{range(nest, found, depth)}
+    {chain("S({show(each.stop(nest.loops[..depth]))})", [proof.whole_sum, found.total(depth)])}
     """
 }
 
-// Shows that the induction gets to the loop's end.
+// Shows that the induction's steps land on the loop's stop. It's empty if they skip nothing.
+fn landing(nest: Nest, found: NestProof, depth: Size) -> Text {
+  proof = found.loops[depth].landing else return ""
+  (each, outer) = (nest.loops[depth], nest.loops[..depth])
+  var text = "  Stop. Let stop = {show(each.stop(outer))}. It hasn't passed the end, but one more step would."
+  text.add("\n  Whenever this loop is reached,")
+  for (at, moved) in proof.multiples {
+    text.add(
+      "\n    {moved} is a multiple of {outer[at].step.abs()} inside the loop {title(outer[at])}"
+    )
+  }
+
+  if not proof.multiples.is_empty() { text.add("\n  and so") }
+  """
+    {text}
+    {chain(span_name(each), [proof.span, proof.addends])}
+      is a multiple of {each.step.abs()}. So the stop is a whole number of steps from the start.
+
+    """
+}
+
+fn stop_name(each: Loop) -> Str {
+  if each.skips() { "stop" } else { "end" }
+}
+
+fn span_name(each: Loop) -> Text {
+  if each.step.negative { "start - {stop_name(each)}" } else { "{stop_name(each)} - start" }
+}
+
+// Shows that the induction gets to the loop's stop.
 fn range(nest: Nest, found: NestProof, depth: Size) -> Text {
   (each, reach) = (nest.loops[depth], found.loops[depth].reach)
   bound = reach.bound
-  sources = found.conditions.map(condition => "by the condition {condition}")
-    + nest.loops[..depth].flat_map(
-      outer => outer.margins().map(_ => "inside the loop {title(outer)}")
-    )
+  var sources = found.conditions.map(condition => "by the condition {condition}")
+  for at, outer in nest.loops[..depth] {
+    sources.append(outer.margins(nest.loops[..at]).map(_ => "inside the loop {title(outer)}"))
+  }
+
   var text = "  Range. Whenever this loop is reached,"
   for at, weight in bound.weights {
     if not weight.is_zero() { text.add("\n    {reach.margins[at]} >= 0 {sources[at]}") }
@@ -109,22 +139,19 @@ fn range(nest: Nest, found: NestProof, depth: Size) -> Text {
   }
 
   if bound.weights.any(weight => not weight.is_zero()) { text.add("\n  and so") }
-  (count, side) = if each.step.negative {
-    ("start - end + 1", "most")
-  } else {
-    ("end - start + 1", "least")
-  }
-
-  scaled = if bound.scale == integer(1) { "{count}" } else { "{bound.scale}*({count})" }
+  travel = "{span_name(each)} + {each.step.abs()}"
+  scaled = if bound.scale == integer(1) { "{travel}" } else { "{bound.scale}*({travel})" }
   rounding = if bound.rest.negative {
-    "\n  But {count} is an integer, so it's at least 0."
+    "\n  But {travel} is an integer, so it's at least 0."
   } else {
     ""
   }
 
+  (stop, before) = (show(each.stop(nest.loops[..depth])), show(each.advance(each.first, -1)))
+  side = if each.step.negative { "most" } else { "least" }
   """
     {text}
-    {chain(scaled, [reach.scaled_count, reach.addends])} >= {bound.rest}{rounding}
-      So the end, {show(each.last)}, is at {side} {show(each.advance(each.first, -1))}, and the loop's total is
+    {chain(scaled, [reach.scaled_travel, reach.addends])} >= {bound.rest}{rounding}
+      So the {stop_name(each)}, {stop}, is at {side} {before}, and the loop's total is
     """
 }

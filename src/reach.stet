@@ -6,7 +6,7 @@ import ./bound { Bound }
 import ./expansion
 import ./expression { Expression }
 import ./integers { integer }
-import ./nest { Loop }
+import ./nest { Loop, facts_inside, is_reached }
 import ./notation
 import ./parser
 import ./simplex
@@ -15,13 +15,13 @@ import ./simplex
 pub data Reach {
   bound: Bound,
   margins: List<Text>,  // the facts: one for each condition, and then each outer loop's
-  scaled_count: Text,   // the bound's scale times the loop's count
+  scaled_travel: Text,  // the bound's scale times the loop's travel
   addends: Text,        // the same, as multiples of the margins plus the bound's rest
 }
 
 pub fn write(inner: Loop, outer: [Loop], conditions: [Affine]) -> Reach {
-  (count, facts) = (inner.count(), facts_inside(outer, conditions))
-  bound = plainest_bound(count, facts, conditions.size)
+  (travel, facts) = (inner.travel(outer), facts_inside(outer, conditions))
+  bound = plainest_bound(travel, facts, conditions.size)
   margins = facts.map(fact => notation.write_affine(fact))
   var addends = List<Expression>()
   for at, weight in bound.weights {
@@ -32,34 +32,24 @@ pub fn write(inner: Loop, outer: [Loop], conditions: [Affine]) -> Reach {
   Reach {
     bound,
     margins: margins.map(margin => "{margin}"),
-    scaled_count: "{notation.write_affine(count.scale(bound.scale))}",
+    scaled_travel: "{notation.write_affine(travel.scale(bound.scale))}",
     addends: "{expression.sum_of(addends)}",
   }
 }
 
 // The conditions come first among the facts, and are used alone if they're enough.
-fn plainest_bound(count: Affine, facts: [Affine], condition_count: Size) -> Bound {
-  if simplex.lower_bound(count, facts[..condition_count]) is some(found) {
+fn plainest_bound(travel: Affine, facts: [Affine], condition_count: Size) -> Bound {
+  if simplex.lower_bound(travel, facts[..condition_count]) is some(found) {
     unused = List.filled(facts.size - condition_count, integer(0))
     padded = Bound { ..found, weights: found.weights + unused }
-    if padded.shows(count, facts) { return padded }
+    if padded.shows(travel, facts) { return padded }
   }
 
-  simplex.lower_bound(count, facts) else panic("the conditions were chosen to give a bound")
+  simplex.lower_bound(travel, facts) else panic("the conditions were chosen to give a bound")
 }
 
-fn times(weight: Integer, margin: Expression) -> Expression {
+pub fn times(weight: Integer, margin: Expression) -> Expression {
   if weight == integer(1) { margin } else { :product([expression.of_integer(weight), margin]) }
-}
-
-fn facts_inside(outer: [Loop], conditions: [Affine]) -> List<Affine> {
-  claim every point: Point {
-    if is_reached(outer, conditions, point) {
-      every fact in result { fact.value(point) >= 0 }
-    }
-  }
-
-  conditions + outer.flat_map(each => each.margins())
 }
 
 // Wherever the conditions are met and the loop is reached, it ends at most one step before its
@@ -73,21 +63,17 @@ pub spec fn never_ends_too_low(inner: Loop, outer: [Loop], conditions: [Affine])
   }
 }
 
-spec fn is_reached(outer: [Loop], conditions: [Affine], point: Point) -> Bool {
-  conditions.all(margin => margin.value(point) >= 0) and outer.all(each => each.includes(point))
-}
-
 // It takes nothing from the simplex method.
 pub fn holds(inner: Loop, outer: [Loop], conditions: [Affine], reach: Reach) -> Bool {
   claim if succeeds and result { never_ends_too_low(inner, outer, conditions) }
 
-  (count, facts) = (inner.count(), facts_inside(outer, conditions))
-  reach.bound.shows(count, facts)
+  (travel, facts) = (inner.travel(outer), facts_inside(outer, conditions))
+  reach.bound.shows(travel, facts)
     and reach.margins.size == facts.size
     and reach.margins.filter_map(read) == facts
-    and [reach.scaled_count, reach.addends].all(
-      text => read(text) == count.scale(reach.bound.scale)
+    and [reach.scaled_travel, reach.addends].all(
+      text => read(text) == travel.scale(reach.bound.scale)
     )
 }
 
-fn read(text: Text) -> Affine? { expansion.to_affine(parser.parse(text)) }
+pub fn read(text: Text) -> Affine? { expansion.to_affine(parser.parse(text)) }

@@ -14,12 +14,12 @@ fn good() -> Reach {
 
 test "a count is written as a sum of what can't be negative" {
   expect good().margins == ["n", "m - n + 1", "k - 1", "n - k", "n - 1"]
-  expect good().scaled_count == "m - k + 1" and good().addends == "(m - n + 1) + (n - k)"
+  expect good().scaled_travel == "m - k + 1" and good().addends == "(m - n + 1) + (n - k)"
   expect passes(good())
 }
 
 test "a mistake in any one line fails the check" {
-  expect not passes(Reach { ..good(), scaled_count: "m - k" })
+  expect not passes(Reach { ..good(), scaled_travel: "m - k" })
   expect not passes(Reach { ..good(), addends: "(m - n + 1) + (n - k) + 1" })
   expect not passes(Reach { ..good(), margins: ["n", "m - n + 1", "k - 1", "n - k + 1", "n - 1"] })
   expect not passes(Reach { ..good(), margins: good().margins + ["1/k"] })

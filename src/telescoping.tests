@@ -5,7 +5,7 @@ import ./parser
 fn total_of(term: Str, typed: Str) -> Text {
   sum = nest.read(term, [typed])
   only = sum.loops[0]
-  "{notation.write_multivariate(substitute(partial_sum(sum.term, only), only.index, only.last), [])}"
+  "{notation.write_multivariate(substitute(partial_sum(sum.term, only), only.index, only.stop([])), [])}"
 }
 
 test "polynomials and powers are added up" {
@@ -15,6 +15,12 @@ test "polynomials and powers are added up" {
   expect total_of("2^j", "j = m to n") == "2^(n + 1) - 2^m"
   expect total_of("(-1)^j*j", "j = 1 to 2n") == "n"
   expect total_of("0", "j = 1 to n") == "0"
+}
+
+test "a step may cancel a power's sign" {
+  expect total_of("2^j", "j = 0 to 2n by 2") == "4^(n + 1)/3 - 1/3"
+  expect total_of("(-1)^j*j", "j = 1 to 2n by 2") == "-n^2"
+  expect total_of("(-1)^j", "j = 6n to 0 by -3") == "1"
 }
 
 test "substituting can cancel a power" {

@@ -1,0 +1,23 @@
+import ./expansion
+import ./parser
+
+fn remainder(text: Str, divisor: Int, typed: [Text]) -> Int? {
+  value = try expansion.to_affine(parser.parse(text))
+  (try divide(value, integer(divisor), nest.read("1", typed).loops)).remainder.to_int()
+}
+
+test "a remainder has the divisor's sign, and can't depend on a size" {
+  expect remainder("6n + 7", 3, []) == 1 and remainder("6n + 7", -3, []) == -2
+  expect remainder("n", -1, []) == 0 and remainder("-7", 10, []) == 3
+  expect remainder("6n + 7", 4, []) is none
+}
+
+test "a step fixes the remainders of its index" {
+  odd: List<Text> = [each("i = 1 to 2n by 2", "i = 2n + 1 to 0 by -2")]
+  expect remainder("i", 2, odd) == 1 and remainder("2i + 1", 4, odd) == 3
+  expect remainder("i", 4, odd) is none
+  expect remainder("i", 2, ["i = 1 to 2n"]) is none
+  expect remainder("i", 2, ["i = n to 3n by 2"]) is none
+  expect remainder("i + n", 2, ["i = n to 3n by 2"]) == 0
+  expect remainder("j", 2, odd + ["j = i + 1 to i + 4n by 4"]) == 0
+}
