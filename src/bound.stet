@@ -7,10 +7,10 @@ import ./integers { integer }
 // 0 and a positive rest, it says that the facts contradict each other.
 pub data Bound { scale: Integer, weights: List<Integer>, rest: Integer }
 
-// A rest above -scale is enough, since the target is an integer.
-pub fn Bound.shows(self, target: Affine, facts: [Affine]) -> Bool {
+// Shows that the target is above -unit, so it can't be negative if it's a multiple of the unit.
+pub fn Bound.shows(self, target: Affine, facts: [Affine], unit: Integer = integer(1)) -> Bool {
   claim every point: Point {
-    if result and facts.all(fact => fact.value(point) >= 0) { target.value(point) >= 0 }
+    if result and facts.all(fact => fact.value(point) >= 0) { target.value(point) > -unit.value() }
   }
 
   if @weights.size != facts.size or @scale.sign() < 0 { return false }
@@ -24,5 +24,5 @@ pub fn Bound.shows(self, target: Affine, facts: [Affine]) -> Bool {
     total = total.add_multiple(weight, facts[at])
   }
 
-  total == target.scale(@scale) and @rest.add(@scale).sign() > 0
+  total == target.scale(@scale) and @rest.add(@scale.mul(unit)).sign() > 0
 }

@@ -30,7 +30,8 @@ pub fn conditions(sum: Nest) -> List<Affine> {
 // Returns none if the conditions that are known already suffice.
 fn condition_for(inner: Loop, outer: [Loop], known: [Affine]) -> Affine? {
   (travel, facts) = (inner.travel(outer), nest.facts_inside(outer, known))
-  if simplex.lower_bound(travel, facts) is some(bound) and bound.shows(travel, facts) {
+  unit = inner.step.abs()
+  if simplex.lower_bound(travel, facts) is some(bound) and bound.shows(travel, facts, unit) {
     return none
   }
 
@@ -47,9 +48,11 @@ fn condition_for(inner: Loop, outer: [Loop], known: [Affine]) -> Affine? {
     least = least.add_multiple(slope, extreme.sub(Affine.of(each.index)))
   }
 
-  // If one doesn't, that extreme may never be reached, which leaves some room.
+  // If one doesn't, that extreme may never be reached, which leaves some room. The travel is a
+  // whole number of steps, so the room can be rounded up to one too.
   room = simplex.lower_bound(travel.sub(least), facts) else panic("the limits give the bound 0")
-  least.sub(Affine.constant(integers.floor_quotient(room.rest.neg(), room.scale))).tightened()
+  spare_steps = integers.floor_quotient(room.rest.neg(), room.scale.mul(unit)).neg()
+  least.add_multiple(spare_steps, Affine.constant(unit)).tightened()
 }
 
 // There has to be a point that meets the conditions, and a way to raise every size from there.

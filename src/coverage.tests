@@ -36,6 +36,14 @@ test "only the passes that reach a loop count" {
   expect_conditions(["i = 0 to n", "j = 1 to 2i", "k = 2 to 2i - 1"], ["n + 1"])
 }
 
+test "the steps may be all that keeps a loop from ending too early" {
+  expect_conditions(["i = 0 to 2n by 2", "j = 1 to i", "k = 2 to i - 1"], ["n + 1"])
+  expect_conditions(
+    ["i = 2 to 2n + 1 by 2", "j = 3 to 4i - 8 by 4", "k = 0 to 4m + 4i + 6 by 4"],
+    ["n", "m + 6"],
+  )
+}
+
 test "a loop that leaves only small sizes, or none, is named" {
   typed = each("j = 2i to n", "j = i + 2 to n", "j = i to 1000", "j = 5 to 1", "j = m to 3")
   expect conditions(nest.read("1", ["i = 1 to n", typed, "k = 1 to p"])) fails TooNarrow {

@@ -539,3 +539,12 @@ test "a loop may count by any step, if its last value needs no rounding" with sc
     expect run_command("--help").stdout.contains(" by 2'")
   })
 }
+
+test "a loop's proof may round to a whole step" with scenarios {
+  with_tool(() => {
+    halves =
+      over("1", ["i = 1 to n + 1", "j = 2i to 2n + 2", "k = j to 2n + 1", "l = 2n to 2i + 2 by -2"])
+    expect run_command(halves).stdout
+      .contains(" >= -1\n  But start - stop + 2 is a multiple of 2, so it's at least 0.\n")
+  })
+}

@@ -60,7 +60,8 @@ pub fn Loop.margins(self, outer: [Loop]) -> List<Affine> {
     }
   }
 
-  [@moved(), @distance(Affine.of(@index), @stop(outer)), @span(outer).tightened()]
+  span = stride.round_down(@span(outer), outer).tightened()
+  [@moved(), @distance(Affine.of(@index), @stop(outer)), span]
 }
 
 // The conditions, and then each loop's margins.

@@ -141,8 +141,9 @@ fn range(nest: Nest, found: NestProof, depth: Size) -> Text {
   if bound.weights.any(weight => not weight.is_zero()) { text.add("\n  and so") }
   travel = "{span_name(each)} + {each.step.abs()}"
   scaled = if bound.scale == integer(1) { "{travel}" } else { "{bound.scale}*({travel})" }
+  kind = if each.skips() { "a multiple of {each.step.abs()}" } else { "an integer" }
   rounding = if bound.rest.negative {
-    "\n  But {travel} is an integer, so it's at least 0."
+    "\n  But {travel} is {kind}, so it's at least 0."
   } else {
     ""
   }

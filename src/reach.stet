@@ -21,7 +21,7 @@ pub data Reach {
 
 pub fn write(inner: Loop, outer: [Loop], conditions: [Affine]) -> Reach {
   (travel, facts) = (inner.travel(outer), facts_inside(outer, conditions))
-  bound = plainest_bound(travel, facts, conditions.size)
+  bound = plainest_bound(travel, inner.step.abs(), facts, conditions.size)
   margins = facts.map(fact => notation.write_affine(fact))
   var addends = List<Expression>()
   for at, weight in bound.weights {
@@ -38,11 +38,11 @@ pub fn write(inner: Loop, outer: [Loop], conditions: [Affine]) -> Reach {
 }
 
 // The conditions come first among the facts, and are used alone if they're enough.
-fn plainest_bound(travel: Affine, facts: [Affine], condition_count: Size) -> Bound {
+fn plainest_bound(travel: Affine, unit: Integer, facts: [Affine], condition_count: Size) -> Bound {
   if simplex.lower_bound(travel, facts[..condition_count]) is some(found) {
     unused = List.filled(facts.size - condition_count, integer(0))
     padded = Bound { ..found, weights: found.weights + unused }
-    if padded.shows(travel, facts) { return padded }
+    if padded.shows(travel, facts, unit) { return padded }
   }
 
   simplex.lower_bound(travel, facts) else panic("the conditions were chosen to give a bound")
@@ -68,7 +68,7 @@ pub fn holds(inner: Loop, outer: [Loop], conditions: [Affine], reach: Reach) -> 
   claim if succeeds and result { never_ends_too_low(inner, outer, conditions) }
 
   (travel, facts) = (inner.travel(outer), facts_inside(outer, conditions))
-  reach.bound.shows(travel, facts)
+  reach.bound.shows(travel, facts, inner.step.abs())
     and reach.margins.size == facts.size
     and reach.margins.filter_map(read) == facts
     and [reach.scaled_travel, reach.addends].all(

@@ -30,3 +30,10 @@ test "conditions that allow too much fail the check" {
   loose: List<Text> = ["n", "m - n + 2"]
   expect not passes(write(triangle().loops[1], triangle().loops[..1], conditions(loose)), loose)
 }
+
+test "a loop may end one step before its start, but not two" {
+  only = nest.read("1", ["i = 3n to 1 by -3"]).loops[0]
+  (exact, loose) = (conditions(["n"]), conditions(["n + 1"]))
+  expect holds(only, [], exact, write(only, [], exact))
+  expect not holds(only, [], loose, write(only, [], loose))
+}

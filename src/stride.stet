@@ -25,3 +25,27 @@ pub fn divide(value: Affine, divisor: Integer, outer: [Loop]) -> Division? {
   remainder = try rest.remainder(divisor)
   Division { weights, whole: rest.sub(Affine.constant(remainder)), remainder }
 }
+
+// Takes off what the value always has above a multiple of its spacing. If i is even, i - 1 can only
+// be at least 0 when i - 2 is.
+pub fn round_down(value: Affine, outer: [Loop]) -> Affine {
+  gap = spacing(value, outer)
+  if gap.is_zero() { return value }
+  value.sub(
+    Affine.constant((divide(value, gap, outer) else panic("the spacing divides")).remainder)
+  )
+}
+
+// The greatest number that the value can only change by multiples of, or 0 if it never changes.
+fn spacing(value: Affine, outer: [Loop]) -> Integer {
+  var rest = value, gap = integer(0)
+  for each in reverse outer {
+    if not each.skips() { continue }
+    slope = rest.slope(each.index)
+    gap = integers.gcd(gap, slope.mul(each.step))
+    rest = rest.add_multiple(slope, each.first.sub(Affine.of(each.index)))
+  }
+
+  for letter in rest.letters() { gap = integers.gcd(gap, rest.slope(letter)) }
+  gap
+}

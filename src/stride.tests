@@ -21,3 +21,11 @@ test "a step fixes the remainders of its index" {
   expect remainder("i + n", 2, ["i = n to 3n by 2"]) == 0
   expect remainder("j", 2, odd + ["j = i + 1 to i + 4n by 4"]) == 0
 }
+
+test "rounding down uses the outer steps" {
+  loops = nest.read("1", ["i = 0 to 6n by 6", "j = i + 1 to i + 4n by 4"]).loops
+  for (text, less) in [("i - 1", 5), ("j", 1), ("j - i + 2", 3), ("i + n", 0), ("7", 0)] {
+    value = expansion.to_affine(parser.parse(text)) else panic("it's like a limit")
+    expect round_down(value, loops) == value.add_int(-less)
+  }
+}
