@@ -13,14 +13,18 @@ import subprocess
 from reader import value
 
 
+def typed(loop):
+    return "{} = {} to {}".format(*loop) + (f" by {loop[3]}" if loop[3] != 1 else "")
+
+
 def run(term, loops, *more):
-    options = [word for loop in loops for word in ["--for", "{} = {} to {}".format(*loop)]]
+    options = [word for loop in loops for word in ["--for", typed(loop)]]
     command = [os.environ["PROGRAM"], term, *options, *more]
     return subprocess.run(command, capture_output=True, text=True, timeout=30)
 
 
 def limits(loop, point):
-    return [int(value(limit, **point)) for limit in loop[1:]]
+    return [int(value(limit, **point)) for limit in loop[1:3]] + [loop[3]]
 
 
 def passes(loops, point):
@@ -28,8 +32,8 @@ def passes(loops, point):
     if not loops:
         yield point
         return
-    first, last = limits(loops[0], point)
-    for index in range(first, last + 1):
+    first, last, by = limits(loops[0], point)
+    for index in range(first, last + (1 if by > 0 else -1), by):
         yield from passes(loops[1:], {**point, loops[0][0]: index})
 
 
@@ -39,7 +43,7 @@ def total(term, loops, point):
 
 def least_count(loops, point):
     reached = [(loop, outer) for at, loop in enumerate(loops) for outer in passes(loops[:at], point)]
-    return min(last - first + 1 for first, last in (limits(*each) for each in reached))
+    return min((last - first) // by + 1 for first, last, by in (limits(*each) for each in reached))
 
 
 def chains(section):
@@ -50,28 +54,42 @@ def chains(section):
 
 def check_loop(section, term, loops, outer):
     index = loops[0][0]
-    first, last = limits(loops[0], outer)
-    shown_term, partial_sum, base, step, count, whole = chains(section)
+    first, last, by = limits(loops[0], outer)
+    taken = [first - by] + [inner[index] for inner in passes(loops[:1], outer)]
+    ends = {"start": first, "end": last, "stop": taken[-1]}
+    shown_term, partial_sum, base, step, *landing, count, whole = chains(section)
     assert all(value(side, **outer) == 0 for side in base[1:])
-    assert value(base[0][1:], **outer) == first - 1 and value(whole[0][1:], **outer) == last
+    assert value(base[0][1:], **outer) == taken[0] and value(whole[0][1:], **outer) == taken[-1]
     so_far = 0
     for inner in passes(loops[:1], outer):
         added = total(term, loops[1:], inner)
         so_far += added
         assert all(value(side, **inner) == added for side in shown_term[1:] + step[1:])
         assert value(partial_sum[1], **inner) == so_far
-    assert value(partial_sum[1], **{**outer, index: first - 1}) == 0
+        assert value(step[0].split(" - S")[1], **inner) == inner[index] - by
+    assert value(partial_sum[1], **{**outer, index: first - by}) == 0
     assert all(value(side, **outer) == so_far for side in whole[1:])
 
     assert all(value(fact, **outer) >= 0 for fact in re.findall(r"^    (.*) >= 0 [bi]", section, re.M))
     count[-1], bound = count[-1].split(" >= ")
-    assert {value(side, start=first, end=last, **outer) >= int(bound) for side in count} == {True}
-    assert len({value(side, start=first, end=last, **outer) for side in count}) == 1
+    scale = int(re.match(r"\d*", count[0]).group() or 1)
+    travel = scale * abs(taken[-1] - taken[0])
+    assert {value(side, **ends, **outer) for side in count} == {travel} and travel >= int(bound)
+
+    assert len(landing) == (abs(by) > 1)
+    for sides in landing:
+        assert value(re.search(r"Let stop = (.*?)\.", section).group(1), **outer) == taken[-1]
+        assert {value(side, **ends, **outer) for side in sides} == {abs(by) * (len(taken) - 2)}
+    for moved, unit in re.findall(r"^    (.*) is a multiple of (\d+) inside", section, re.M):
+        assert value(moved, **outer) % int(unit) == 0
 
 
 def check(term, loops, report):
     _, formula, sizes_line, *sections, _ = report.split("\n\n")
     assert [section.split()[1] for section in sections] == [loop[0] for loop in reversed(loops)]
+    steps = {loop[0]: loop[3] for loop in loops}
+    for index, by in re.findall(r"(\w) = [^,=\n]* to [^,\n]*?(?: by (-?\d+))?(?:,| is$|$)", report, re.M):
+        assert int(by or 1) == steps[index]
     sizes = sorted(set(re.findall("[a-z]", term + str(loops))) - {loop[0] for loop in loops})
     assert sorted(set(re.findall(r"\b[a-z]\b", sizes_line))) == sizes, sizes_line
     stated = re.sub("^for every integer |^.* with ", "", sizes_line[:-1])
@@ -101,7 +119,7 @@ def check_answer(term, loops):
         check(term, loops, outcome.stdout)
         return True
 
-    # A refused loop really does end too far below its start, at large sizes.
+    # A refused loop really does end too far before its start, at large sizes.
     assert (outcome.returncode, outcome.stdout) == (2, ""), outcome
     named = re.search(r"can't handle the loop (\w)", outcome.stderr).group(1)
     upto = loops[: [loop[0] for loop in loops].index(named) + 1]
@@ -110,7 +128,8 @@ def check_answer(term, loops):
 
 
 def loops_of(text):
-    return [re.fullmatch("(.) = (.*) to (.*)", loop).groups() for loop in text.split(", ")]
+    found = [re.fullmatch("(.) = (.*) to (.*?)(?: by (.*))?", loop).groups() for loop in text.split(", ")]
+    return [(index, first, last, int(by or 1)) for index, first, last, by in found]
 
 
 for term, text in [
@@ -121,6 +140,12 @@ for term, text in [
     ("k", "i = 1 to n + 1, j = 2*i to 2*n + 1, k = i + 1 to n"),
     ("l", "i = 1 to n + 1, j = 2*i to 2*n + 2, k = j to 2*n + 1, l = i + 1 to n"),
     ("k", "i = 0 to n, j = 1 to 2*i, k = 2 to 2*i - 1"),
+    ("i*2^j", "i = 1 to n - 1, j = i - 1 to 0 by -1"),
+    ("(-1)^i*i^2 + (-2/3)^i", "i = m to m + 4*n + 2 by 4"),
+    ("j/2^i", "i = 3*n to -1 by -3, j = 0 to i + 1"),
+    ("(-1)^j*k", "i = 2*n + 1 to 0 by -2, j = 0 to i by 2, k = 2*j to -1 by -4"),
+    ("k", "i = 0 to 2*n by 2, j = 1 to i, k = 2 to i - 1"),
+    ("l", "i = 1 to n + 1, j = 2*i to 2*n + 2, k = j to 2*n + 1, l = 2*n to 2*i + 2 by -2"),
 ]:
     assert check_answer(term, loops_of(text))
 
@@ -137,22 +162,36 @@ def draw_factor(names):
     return rng.choice([f"({linear})", f"({linear})^2", f"2^({linear})", f"(-2/3)^({linear})"])
 
 
-formulas = 0
-for _ in range(50):
-    indexes = list("ijk"[: rng.randint(2, 3)])
+def draw_sum(most_loops):
+    indexes = list("ijk"[: rng.randint(2, most_loops)])
     loops = [
-        (index, draw_linear(indexes[:at], "mn"), f"{rng.choice('mn')} + {draw_linear([], indexes[:at])}")
+        (index, draw_linear(indexes[:at], "mn"), f"{rng.choice('mn')} + {draw_linear([], indexes[:at])}", 1)
         for at, index in enumerate(indexes)
     ]
     names = indexes + ["m", "n"]
-    formulas += check_answer("{}*{} - {}".format(*(draw_factor(names) for _ in range(3))), loops)
+    return "{}*{} - {}".format(*(draw_factor(names) for _ in range(3))), loops
+
+
+def with_step(index, low, high, _):
+    """Returns a loop that runs as many times, and may end between two steps."""
+    by = rng.choice([1, -1, 2, -2, 3, -4])
+    first, spare = (low, rng.randrange(by)) if by > 0 else (high, -rng.randrange(-by))
+    return index, first, f"{first} + {by}*({high} - ({low})) + {spare}", by
+
+
+formulas = sum(check_answer(*draw_sum(3)) for _ in range(50))
 assert 25 <= formulas < 50, formulas
+
+sums = [draw_sum(2) for _ in range(40)]
+formulas = sum(check_answer(term, [with_step(*loop) for loop in loops]) for term, loops in sums)
+assert 20 <= formulas < 40, formulas
 
 # Each takes about a second or less.
 for text in [
     "i = 1 to n, j = i to n, k = j to n, l = k to n, p = l to n, q = p to n",
     "i = 1 to a, j = i to b, k = j to c, l = k to d, p = l to e, q = p to f",
     "i = a to A, j = b to B, k = c to C, l = d to D, p = e to E, q = f to F",
+    "i = 2*a to 1 by -2, j = i to 2*b by 2, k = 2*c to j by -2, l = k to 2*d by 2, p = 2*e to l by -2, q = p to 2*f by 2",
 ]:
     term, loops = "(i + j + k + l + p + q)^3", loops_of(text)
     point = {size: 3 if size.isupper() else 2 for size in set(re.findall(r"\b[a-fA-Fn]\b", text))}
