@@ -3,6 +3,7 @@ import big { Integer }
 import ./integers { integer }
 import ./letters { Letter }
 import ./meaning { coefficient_at }
+import ./multiples { is_multiple }
 import ./multivariate { Monomial, Multivariate }
 import ./rational { Rational }
 
@@ -55,6 +56,21 @@ proof fn one_slope(slopes: [Integer], place: Int, point: [Integer], count: Int) 
     }
 
   if count > 0 { one_slope(slopes, place, point, count - 1) }
+}
+
+proof fn sum_is_multiple(slopes: [Integer], unit: Int, point: [Integer], count: Int) {
+  require unit != 0, every at in 0..count { is_multiple(coefficient_at(slopes, at), unit) }
+  claim is_multiple(weighted_sum(slopes, point, count), unit)
+
+  if count > 0 {
+    sum_is_multiple(slopes, unit, point, count - 1)
+    multiples.multiples_combine(
+      weighted_sum(slopes, point, count - 1),
+      coefficient_at(point, count - 1),
+      coefficient_at(slopes, count - 1),
+      unit,
+    )
+  }
 }
 
 pub fn Affine.constant(offset: Integer) -> Affine {
@@ -122,8 +138,31 @@ pub fn Affine.add_int(self, n: Int) -> Affine { Affine { ..self, offset: @offset
 
 // Returns none unless it's the same at every point. It has the divisor's sign.
 pub fn Affine.remainder(self, divisor: Integer) -> Integer? {
+  claim if result is some(left) {
+    0 <= left.value() < divisor.value() or divisor.value() < left.value() <= 0
+  }
+
+  claim every point: Point {
+    if result is some(left) { is_multiple(@value(point) - left.value(), divisor.value()) }
+  }
+
   if not @slopes.all(slope => integers.divides(divisor, slope)) { return none }
-  (try @offset.div_rem_floor(divisor)).remainder
+  division = try @offset.div_rem_floor(divisor)
+  spec unit = divisor.value()
+  prove every point: Point {
+    is_multiple(@value(point) - division.remainder.value(), unit)
+  } by {
+    sum_is_multiple(@slopes, unit, point, places)
+    multiples.product_is_multiple(1, unit)
+    multiples.multiples_combine(
+      weighted_sum(@slopes, point, places),
+      division.quotient.value(),
+      unit,
+      unit,
+    )
+  }
+
+  division.remainder
 }
 
 // Divides out the slopes' common factor, and keeps the integer points where it's negative.

@@ -1,5 +1,6 @@
 // The operations on big integers that the library leaves out.
 import big { Integer }
+import ./multiples { is_multiple }
 
 // A number that says how much work to do, such as an exponent. Nothing larger could be computed,
 // and the product of two always fits in an Int.
@@ -39,7 +40,11 @@ pub fn exact_quotient(dividend: Integer, divisor: Integer) -> Integer? {
 }
 
 pub fn divides(divisor: Integer, dividend: Integer) -> Bool {
-  exact_quotient(dividend, divisor) is not none
+  claim if result { is_multiple(dividend.value(), divisor.value()) }
+
+  quotient = exact_quotient(dividend, divisor) else return false
+  proof multiples.product_is_multiple(quotient.value(), divisor.value())
+  true
 }
 
 // Divides by a number that's known to be a factor.

@@ -124,7 +124,7 @@ fn conditions_suffice(nest: Nest, margins: [Affine], proofs: [LoopProof]) -> Boo
 
 spec fn suffice(nest: Nest, margins: [Affine]) -> Bool {
   every depth in 0..nest.loops.size {
-    reach.never_ends_too_low(nest.loops[depth], nest.loops[..depth], margins)
+    reach.never_ends_too_early(nest.loops[depth], nest.loops[..depth], margins)
   }
 }
 

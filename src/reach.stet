@@ -54,18 +54,15 @@ pub fn times(weight: Integer, margin: Expression) -> Expression {
 
 // Wherever the conditions are met and the loop is reached, it ends at most one step before its
 // start.
-pub spec fn never_ends_too_low(inner: Loop, outer: [Loop], conditions: [Affine]) -> Bool {
+pub spec fn never_ends_too_early(inner: Loop, outer: [Loop], conditions: [Affine]) -> Bool {
   every point: Point {
-    if is_reached(outer, conditions, point) {
-      (last, before) = (inner.last.value(point), inner.first.value(point) - inner.step.value())
-      if inner.step.value() > 0 { last >= before } else { last <= before }
-    }
+    if is_reached(outer, conditions, point) { inner.ends_in_time(point) }
   }
 }
 
 // It takes nothing from the simplex method.
 pub fn holds(inner: Loop, outer: [Loop], conditions: [Affine], reach: Reach) -> Bool {
-  claim if succeeds and result { never_ends_too_low(inner, outer, conditions) }
+  claim if succeeds and result { never_ends_too_early(inner, outer, conditions) }
 
   (travel, facts) = (inner.travel(outer), facts_inside(outer, conditions))
   reach.bound.shows(travel, facts, inner.step.abs())
