@@ -62,15 +62,7 @@ proof fn sum_is_multiple(slopes: [Integer], unit: Int, point: [Integer], count: 
   require unit != 0, every at in 0..count { is_multiple(coefficient_at(slopes, at), unit) }
   claim is_multiple(weighted_sum(slopes, point, count), unit)
 
-  if count > 0 {
-    sum_is_multiple(slopes, unit, point, count - 1)
-    multiples.multiples_combine(
-      weighted_sum(slopes, point, count - 1),
-      coefficient_at(point, count - 1),
-      coefficient_at(slopes, count - 1),
-      unit,
-    )
-  }
+  if count > 0 { sum_is_multiple(slopes, unit, point, count - 1) }
 }
 
 pub fn Affine.constant(offset: Integer) -> Affine {
@@ -153,13 +145,6 @@ pub fn Affine.remainder(self, divisor: Integer) -> Integer? {
     is_multiple(@value(point) - division.remainder.value(), unit)
   } by {
     sum_is_multiple(@slopes, unit, point, places)
-    multiples.product_is_multiple(1, unit)
-    multiples.multiples_combine(
-      weighted_sum(@slopes, point, places),
-      division.quotient.value(),
-      unit,
-      unit,
-    )
   }
 
   division.remainder

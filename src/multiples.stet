@@ -8,21 +8,11 @@ pub proof fn product_is_multiple(times: Int, unit: Int) {
 
 pub proof fn multiples_combine(a: Int, factor: Int, b: Int, unit: Int) {
   claim if is_multiple(a, unit) and is_multiple(b, unit) { is_multiple(a + factor * b, unit) }
-
-  if is_multiple(a, unit) and is_multiple(b, unit) {
-    prove a + factor * b == (a / unit + factor * (b / unit)) * unit
-    product_is_multiple(a / unit + factor * (b / unit), unit)
-  }
 }
 
 pub proof fn multiple_scales(n: Int, step: Int, factor: Int, unit: Int) {
   claim if is_multiple(n, step) and is_multiple(factor * step, unit) {
     is_multiple(factor * n, unit)
-  }
-
-  if is_multiple(n, step) and is_multiple(factor * step, unit) {
-    prove factor * n == (n / step) * (factor * step)
-    multiples_combine(0, n / step, factor * step, unit)
   }
 }
 

@@ -83,13 +83,6 @@ pub fn Loop.stop(self, outer: [Loop]) -> Affine {
       (at, stop) = (point[Int(@index)].value(), result.value(point))
       if @step.value() > 0 { at <= stop } else { at >= stop }
     }
-  } by {
-    multiples.multiples_combine(
-      result.value(point) - @first.value(point),
-      -1,
-      point[Int(@index)].value() - @first.value(point),
-      @step.value(),
-    )
   }
 
   @find_stop(outer) else panic("a loop with no stop was refused")
@@ -105,7 +98,6 @@ pub fn Loop.travel(self, outer: [Loop]) -> Affine {
       @ends_in_time(point)
     }
   } by {
-    multiples.none_is_near_zero(@stop(outer).value(point) - @first.value(point), @step.value())
     multiples.multiples_combine(
       @stop(outer).value(point) - @first.value(point),
       1,

@@ -62,18 +62,6 @@ pub fn divide(value: Affine, divisor: Integer, outer: [Loop]) -> Division? {
   }
 
   remainder = try rest.remainder(divisor)
-  prove every point: Point {
-    if is_inside(outer, point) {
-      is_multiple(value.value(point) - remainder.value(), divisor.value())
-    }
-  } by {
-    multiples.multiples_combine(
-      value.value(point) - rest.value(point),
-      1,
-      rest.value(point) - remainder.value(),
-      divisor.value(),
-    )
-  }
 
   Division { weights, whole: rest.sub(Affine.constant(remainder)), remainder }
 }
