@@ -65,7 +65,7 @@
 - The report gives the sum, the formula, the sizes and the conditions, and then each loop's proof,
   innermost first. With several sizes, a formula's shared factors are taken out.
 - A loop's proof follows its own index, in the order that it runs. If the step isn't 1 or -1, it also
-  shows where the index stops.
+  shows where the index stops. "The loop over j" only names an index, so it has no limits or step.
 
 ### Values, which are asked for by `--at`
 - Each size gets exactly one integer, which may be typed as `10^9`. A second `--at` adds to the first.

@@ -2,7 +2,7 @@
 
 Turns a sum of polynomials, powers and factorials into a short formula, by Gosper's algorithm. It
 prints the formula with a proof by induction, or explains why no formula of that kind exists. It also
-sums nested loops with several sizes, and gives a formula's exact value.
+sums nested loops with several sizes and steps, and gives a formula's exact value.
 
 Build it with `stet release -o out/closed-form`, and then:
 
@@ -75,7 +75,8 @@ A proof by induction for each loop follows, innermost first. Each shows why the 
 
 - **A loop** includes both ends. Any letter that isn't an index is an integer size. A limit is an
   integer plus integer multiples of sizes and outer indexes, such as `2n - i + 1`.
-- **A single loop** that `--from` and `--to` could give, with the same index, gets their answer.
+- **A single loop** that `--from` and `--to` could give, with the same index and a step of 1, gets
+  their answer.
 - **Otherwise the term** uses polynomials in all the letters, and numbers other than 0 raised to
   exponents that are shaped like limits, as in `c*(j - i)/2^(n - j)`. Any other divisor or factorial
   with a letter is refused, even if it would cancel. These sums never get a verdict.
@@ -89,6 +90,27 @@ A proof by induction for each loop follows, innermost first. Each shows why the 
 
 Six loops with a cubic term take a second or two at most with six sizes. With twelve sizes, and limits
 that also use outer indexes, the report has 8 MB and takes about 5 seconds.
+
+## Steps
+
+Any `--for` may end with `by` and an integer other than 0:
+
+    $ out/closed-form 1 --for 'i = 1 to n - 1' --for 'j = i - 1 to 0 by -1'
+    The sum of 1 for i = 1 to n - 1, for j = i - 1 to 0 by -1 is
+
+      n*(n - 1)/2
+
+    for every integer n >= 1.
+
+- **The index** starts at the first limit, and moves by the step for as long as it hasn't passed the
+  second. So `i = 10 to 1 by -3` takes 10, 7, 4 and 1, and `i = 1 to 2n by 2` stops at `2n - 1`. The
+  proof follows the index in that order.
+- **`by 1`** changes nothing. With any other step, even a single loop follows the rules for nested
+  loops. It may end one step before its start, but no earlier, so `i = 1 to n by -1` is refused.
+- **The limit** is that the last value mustn't need rounding: the step has to leave the same remainder
+  of `end - start` whatever the sizes are. So `i = 1 to n by 2` is refused and named. Ask for
+  `i = 1 to 2n by 2` and `i = 1 to 2n + 1 by 2` instead. An outer step counts, so `j = 0 to i by 2`
+  works inside `i = 0 to 2n by 2`, but not inside `i = 0 to n`.
 
 ## A value
 
@@ -108,7 +130,7 @@ sum that's too large to check is refused.
 - The formula and each equation of its proof are exact identities, with both sides defined over the
   whole range.
 - For nested loops, each loop's equations are identities for all integers, and its total is the next
-  loop's term. The conditions use only sizes, and keep each loop from ending too low.
+  loop's term. The conditions use only sizes, and keep each loop from ending too early.
 - Each ratio takes its part of the term to the next one. With a formula, the parts add up to the
   term.
 - In a verdict, the part is all that the term has of one kind, A, B and C give its ratio, and no
@@ -120,8 +142,11 @@ sum that's too large to check is refused.
 - An answer on standard output is always a report or a value, made from a formula or a verdict that
   passed its check. A sum that's refused, or found to be undefined, gets none of these.
 - If a proof for nested loops passes, then wherever its conditions hold, no loop that's reached ends
-  more than one below its start. That's for integers of any size, and for the limits and conditions
-  as they were read. Reading them is only tested.
+  more than one step before its start. That's for integers of any size, and for the limits, steps and
+  conditions as they were read. Reading them is only tested.
+- Wherever a loop is reached, the stop that's worked out for it is a whole number of steps from its
+  start and hasn't passed its end, and the loop takes no value beyond it. That the formula uses this
+  stop, and which loops are refused for having none, are only tested.
 - A value is given only after each condition was worked out and found to hold. The arithmetic for
   that, and for the value, is only tested.
 - If a verdict passes, then no polynomial X with rational coefficients, of any degree, solves
@@ -152,7 +177,7 @@ sum that's too large to check is refused.
 - The algebra for nested loops, which the check shares with the search, and which divisors it refuses.
   Tests draw loops and terms, run the loops one pass at a time, and compare the formula, the value
   and each line of the proof. They also test that the conditions allow enough, and that a refused
-  loop does end too low.
+  loop does end too early. They do so with steps too, and check that a report shows each loop's step.
 - The rest of each report's wording, and that each checked text is put in its right place. Python
   reads whole reports with its own parser, adds up the sums, and solves the verdicts' equations
   again.
@@ -162,9 +187,10 @@ sum that's too large to check is refused.
 `main` calls `problem` to read the sum, `summation` to solve it, and `report` or `complaint` to word
 the answer. `simplify` turns an expression into `hypergeometric` terms and finds undefined points,
 and `gosper` and `equation` are the algorithm. `proof`, `verdict` and `ratio` each write out a part
-of the answer and check it. `meaning`, `degrees` and `equation_lemmas` hold only lemmas and
-definitions for the claims.
+of the answer and check it. `meaning`, `degrees`, `multiples` and `equation_lemmas` hold only lemmas
+and definitions for the claims.
 
-For loops, `nest` reads them and `expansion` multiplies the term out into a `multivariate` value.
-`coverage` finds the conditions, with `simplex`, and `telescoping` adds up each loop. `nest_proof` and
-`reach` write the proof and check it, with `bound`, and `nest_report` words it. `evaluation` is `--at`.
+For loops, `nest` reads them, `stride` finds what their steps leave over, and `expansion` multiplies
+the term out into a `multivariate` value. `coverage` finds the conditions, with `simplex`, and
+`telescoping` adds up each loop. `nest_proof`, `landing` and `reach` write the proof and check it, with
+`bound`, and `nest_report` words it. `evaluation` is `--at`.
