@@ -138,37 +138,45 @@ sum that's too large to check is refused.
   and the listed left sides belong to that equation.
 - A verdict rules out only telescoping formulas just when the term changes with the length.
 
-**Proved.**
-- An answer on standard output is always a report or a value, made from a formula or a verdict that
-  passed its check. A sum that's refused, or found to be undefined, gets none of these.
-- If a proof for nested loops passes, then wherever its conditions hold, no loop that's reached ends
-  more than one step before its start. That's for integers of any size, and for the limits, steps and
-  conditions as they were read. Reading them is only tested.
-- Wherever a loop is reached, the stop that's worked out for it is a whole number of steps from its
-  start and hasn't passed its end, and the loop takes no value beyond it. That the formula uses this
-  stop, and which loops are refused for having none, are only tested.
-- A value is given only after each condition was worked out and found to hold. The arithmetic for
-  that, and for the value, is only tested.
-- If a verdict passes, then no polynomial X with rational coefficients, of any degree, solves
-  `A(k)*X(k + 1) - B(k - 1)*X(k) = C(k)`, for the A, B and C that were read back. The proof stops at
-  that equation. Gosper's theorem, and that parts of different kinds can't cancel, are taken on
-  trust.
-- An X above the degree bound always makes the left side's degree higher than C's.
-- A verdict's report names the kind of formula that was checked, in the words "has no hypergeometric
-  formula" or "has no telescoping hypergeometric formula", and goes on to what is and isn't ruled
-  out. A formula's report gives the formula that was checked.
-- The least length that's worked out for a formula leaves out no sum that has a term.
-- Given a factorial's argument as `a*k + b`, the first point where it's negative is found.
-- Adding, subtracting, multiplying, raising and substituting polynomials gives the right value at
-  every 64-bit integer, however large the coefficients are. So does any quotient that's found.
-- So does adding, multiplying, inverting and substituting into ratios of polynomials, wherever that
-  doesn't divide by 0. Canceling common factors changes no value, and adds no undefined point.
+**Proved.** These rules are about the answers that the command gives. It isn't proved that it
+finishes, or that it answers every sum that it should. That a formula equals your sum rests on the
+checks above.
+- No formula, value or verdict is printed unless the sum's formula or verdict has passed its check. A
+  sum that's refused, or found to be undefined, gets none of them.
+- A report gives the formula that was checked. A verdict names the kind of formula that was checked,
+  "hypergeometric" or "telescoping hypergeometric", and says what is and isn't ruled out.
+- A verdict's equation, `A(k)*X(k + 1) - B(k - 1)*X(k) = C(k)`, is solved by no polynomial X with
+  rational coefficients, of any degree. Any X above the degree bound gives the left side a higher
+  degree than C. That this rules out a formula is taken on trust, from Gosper's theorem and the fact
+  that parts of different kinds can't cancel.
+- Wherever the conditions for nested loops hold, no loop that's reached ends more than one step
+  before its start. That's for integers of any size. Reading the limits, steps and conditions from
+  their text is only tested.
+
+**Proved in part.** In each of these rules, one calculation is proved. That the command gives it the
+right input, and uses its answer, is only tested.
+- A formula counts each pass of a loop. What's proved is where the loop stops: that's a whole number
+  of steps from its start and hasn't passed its end, and the loop takes no value beyond it. Which
+  loops are refused for needing rounding is only tested.
+- `--at` gives no value outside the formula's conditions. What's proved is that each condition that's
+  handed to the calculation has to pass first. The arithmetic, for a condition and for the value, is
+  only tested.
+- With `--from` and `--to`, a formula covers every sum that has a term. What's proved is the least
+  length, such as the 0 in "for every integer n >= 0".
+- A factorial of a negative number is reported. What's proved is finding the first k at which
+  `a*k + b` is negative.
+- The algebra is exact. What's proved is arithmetic in one letter, at every 64-bit value of that
+  letter, however large the coefficients are:
+  - adding, subtracting, multiplying, raising and substituting polynomials, and any quotient that's
+    found;
+  - adding, multiplying, inverting, canceling and substituting into their ratios, wherever that
+    doesn't divide by 0.
 
 **Only tested.**
-- Reading a term, finding where else it's undefined, and the rules for powers and factorials. The
-  checks use the same parser and simplifier as the search, so a slip there could fool both. Tests
-  draw terms with divisors and factorials inside divisors, exponents and factorials, and compare
-  them with a calculator that uses neither.
+- Reading a term, the rules for powers and factorials, and that an undefined point is reported and
+  never canceled away. The checks use the same parser and simplifier as the search, so a slip there
+  could fool both. Tests draw terms with divisors and factorials inside divisors, exponents and
+  factorials, and compare them with a calculator that uses neither.
 - The checks themselves, apart from what's proved above. Tests give them proofs and verdicts with
   one wrong line. The check on the roots of A and B tries every shift, but if a root may be beyond
   2048 in size, it uses the same root finder as the search.
