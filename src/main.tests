@@ -548,3 +548,12 @@ test "a loop's proof may round to a whole step" with scenarios {
       .contains(" >= -1\n  But start - stop + 2 is a multiple of 2, so it's at least 0.\n")
   })
 }
+
+test "a function isn't summed as a product" with scenarios {
+  with_tool(() => {
+    quicksort = over("T(i - 1) + T(n - i)", ["i = 1 to n"])
+    expect_refused(quicksort, "can't handle T(...). There are no functions, and a product needs *")
+    expect_refused("'f(n)' --at 'n = 4'", "can't handle f(...). There are no functions")
+    expect_refused(over("c(j - i)", pairs), "as in c*(...)")
+  })
+}
