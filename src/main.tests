@@ -557,3 +557,48 @@ test "a function isn't summed as a product" with scenarios {
     expect_refused(over("c(j - i)", pairs), "as in c*(...)")
   })
 }
+
+type Use = called | called_after_spaces | multiplied | squared | last
+
+fn Use.typed(self, letter: Str) -> Text {
+  match self {
+    :called => "{letter}(2)"
+    :called_after_spaces => "3{letter} \t(1 + 2)"
+    :multiplied => "{letter}*(2)"
+    :squared => "{letter}^2(3)"
+    :last => "(2){letter}"
+  }
+}
+
+// The words `to` and `by` use none of their letters.
+table Place | options: Str               | known: Str {
+  plain     | ""                         | "n"
+  range     | "--from 0 --to 2b"         | "b"
+  one_loop  | "--for 'k = 1 to n'"       | "kn"
+  stepping  | "--for 'i = n to 1 by -1'" | "in"
+  nested    | "--for 'i = b - b to n' --for 'k = i to T + n by 1'" | "biknT"
+}
+
+type TermLetter = b | i | k | n | t | capital
+
+test "just the letters that could only be functions are refused as functions" (
+  parts: List<(TermLetter, Use)>,
+  place: Place,
+) with scenarios {
+  uses = parts.first_items(4)
+    .map(((letter, use)) => (if letter is :capital { "T" } else { letter.name }, use))
+  term = uses.map(((letter, use)) => use.typed(letter) + " + ").join("") + "1"
+  function = uses.first_where(((letter, _)) => {
+    not place.known.contains(letter)
+      and uses.all(((other, use)) => other != letter or use is :called | :called_after_spaces)
+  })
+
+  with_tool(() => {
+    arguments = "'{term}' {place.options}"
+    if function is some((letter, _)) {
+      expect_refused(arguments, "can't handle {letter}(...). There are no functions")
+    } else {
+      expect not run_command(arguments).stderr.contains("function")
+    }
+  })
+}
