@@ -34,6 +34,8 @@
   operation on a part that's refused, that divides by a plain 0 or that has a negative factorial.
 - `1/2k`, `3^2k`, `2e-3` and `k!!` are refused, since people read them in different ways. `2k!` is
   `2*(k!)`, `-k^2` is `-(k^2)`, and `**` means `^`.
+- A letter that's refused as a function is reported before anything else about the term's parts, even
+  an undefined point. The words `to` and `by` don't count as a `--for` using their letters.
 - Decimals are exact, and a constant such as 100! is printed as its digits.
 - Formulas and verdicts go to standard output. Refusals and undefined terms go to standard error. If
   a report can't be written, as on a full disk, the command says so and exits with 101.

@@ -50,6 +50,9 @@ Build it with `stet release -o out/closed-form`, and then:
   index. Only `--for` allows other unknowns, and `x^k` is refused even there.
 - **The term** uses numbers, `+ - * / ^ !` and parentheses. A `*` can be left out, as in `2k(k + 1)`.
   Quote the term, so that the shell leaves it alone.
+  - There are no functions. A letter that the term only ever has just before `(`, spaces aside, is
+    refused, unless it's the length or some `--for` uses it. So `T(i - 1)` and `c(j - i)` are refused,
+    while `c*(j - i)` and `k(k + 1)` are products.
   - A power is anything to a whole number, or a number other than 0 to `a*k + b*n + c`.
   - A factorial is of `a*k + b`. Write a binomial coefficient with factorials, as in `(2k)!/k!^2`.
     One that uses the length, such as n choose k, is refused.

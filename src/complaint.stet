@@ -20,6 +20,8 @@ pub fn text(refusal: Refusal) -> Text {
       """
     :bad_start => "--from has to be an integer"
     :bad_end => "--to has to be like n, n - 1 or 2*n + 1: a positive whole multiple of one variable, plus an integer"
+    :function(name) =>
+      "can't handle {name}(...). There are no functions, and a product needs *, as in {name}*(...)"
     :two_indexes(one, another) => "the term uses both {one} and {another}, but it may only use one index and the variable in --to"
     :unsupported(found, range) => unsupported(found, range)
     :undefined(found, range) => undefined(found, range)

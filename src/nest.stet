@@ -190,7 +190,9 @@ pub fn read(term_text: Str, loop_texts: [Text]) -> Nest {
     if loops[depth].find_stop(loops[..depth]) is none { fail Refusal.uneven(header.typed) }
   }
 
-  everything = Expression.sum([written] + headers.flat_map(header => [header.first, header.last]))
+  limits = Expression.sum(headers.flat_map(header => [header.first, header.last]))
+  problem.refuse_functions(term_text, written, limits.names() + indexes.map(index => "{index}"))
+  everything = Expression.sum([written, limits])
   sizes = letters.named_in(everything).filter(letter => not indexes.has(letter)).sorted()
   Nest { written, term: expansion.expand(written), loops, sizes }
 }

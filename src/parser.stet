@@ -13,6 +13,11 @@ pub fn parse(text: Str) -> Expression fails scan.ParseError {
   parsed
 }
 
+// Says whether the text has the variable anywhere but just before a (, spaces aside.
+pub fn has_plain_use(text: Str, name: Str) -> Bool {
+  text.split_text(name).list()[1..].any(after => not after.trim_start().starts_with("("))
+}
+
 fn parse_sum(edit input: Scanner) -> Expression {
   var parts = List<Expression>()
   loop {

@@ -61,13 +61,26 @@ pub type Refusal =
   | unreadable(what: Text, text: Text, error: scan.ParseError)
   | bad_start
   | bad_end
+  | function(Text)
   | two_indexes(Text, Text)
   | unsupported(simplify.Unsupported, Range)
   | undefined(simplify.Undefined, Range)
 
 pub fn read(term_text: Str, start_text: Str, end_text: Str) -> Problem {
   written = parse("the term", term_text)
-  examine(written, read_range(written, parse("--from", start_text), parse("--to", end_text)))
+  (start, end) = (parse("--from", start_text), parse("--to", end_text))
+  refuse_functions(term_text, written, end.names())
+  examine(written, read_range(written, start, end))
+}
+
+// T(i - 1) is parsed as a product, so something else has to show that T is a variable. `known` are
+// those that the range uses.
+pub fn refuse_functions(term_text: Str, written: Expression, known: [Text]) {
+  for name in written.names() {
+    if not known.has(name) and not parser.has_plain_use(term_text, name) {
+      fail Refusal.function(name)
+    }
+  }
 }
 
 // Returns none if `read` would refuse the range, or would pick another index.
