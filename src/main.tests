@@ -602,3 +602,18 @@ test "just the letters that could only be functions are refused as functions" (
     }
   })
 }
+
+test "a value shows how its sum was read" with scenarios {
+  with_tool(() => {
+    stderr = "The sum of n^2 for k = 1 to n. The terms are all the same, since n is the limit and k is the index.\n"
+    expect run_command("n^2 --at 'n = 3'") == CommandResult { stdout: "27\n", stderr }
+    expect run_command("c*n --at 'n = 3'")
+      == CommandResult { stdout: "18\n", stderr: "The sum of c*n for c = 1 to n.\n" }
+
+    mixed = over("i(n - j) + n(j + 1) + c*(j - i)", ["i = 1 to n", "j = i to n"])
+    expect run_command("{mixed} --at 'n = 4, c = 5'") == CommandResult {
+      stdout: "225\n",
+      stderr: "The sum of i*(n - j) + n*(j + 1) + c*(j - i) for i = 1 to n, for j = i to n.\n",
+    }
+  })
+}
