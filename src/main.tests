@@ -191,11 +191,15 @@ test "a gap that's too large to check is refused" with scenarios {
   })
 }
 
+// Every value comes with the sum as its report shows it, and with the report's remark, if any.
 fn expect_value(arguments: Str, value: Str) {
-  expect run_command(arguments) == CommandResult { stdout: "{value}\n" }
+  report = run_command(arguments.cut_text(" --at").0).stdout.lines()
+  sum = report[0].strip_suffix(" is") else panic("a report begins with its sum")
+  remark = report[4].cut('.').1 else panic("a report gives the sizes after the formula")
+  expect run_command(arguments) == CommandResult { stdout: "{value}\n", stderr: "{sum}.{remark}\n" }
 }
 
-test "--at prints just the exact value" with scenarios {
+test "--at prints the exact value" with scenarios {
   with_tool(() => {
     expect_value("'k*k!' --at 'n = 20'", "51090942171709439999")
     expect_value("'-k/2' --from 3 --to 2m --at m=2", "-7/2")
@@ -203,6 +207,9 @@ test "--at prints just the exact value" with scenarios {
     expect_value("'(-1)^k' --at 'n = 10^20 + 1'", "-1")
     expect_value("k --from -5 --at 'n = -4'", "-9")
     expect_value("k --at 'n = 0'", "0")
+    expect_value("'3^2(k + 1)' --at 'n = 2'", "45")
+    expect_value("k --for 'i = 1 to k' --at 'k = 3'", "9")
+    expect_value("n --for 'i = 1 to n' --at 'n = 3'", "9")
   })
 }
 

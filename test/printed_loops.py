@@ -85,7 +85,7 @@ def check_loop(section, term, loops, outer):
 
 
 def check(term, loops, report):
-    _, formula, sizes_line, *sections, _ = report.split("\n\n")
+    heading, formula, sizes_line, *sections, _ = report.split("\n\n")
     assert [section.split()[1] for section in sections] == [loop[0] for loop in reversed(loops)]
     steps = {loop[0]: loop[3] for loop in loops}
     for index, by in re.findall(r"(\w) = [^,=\n]* to [^,\n]*?(?: by (-?\d+))?(?:,| is$|$)", report, re.M):
@@ -106,6 +106,7 @@ def check(term, loops, report):
             continue
         expected = total(term, loops, point)
         assert value(formula.strip(), **point) == expected and outcome.stdout == f"{expected}\n", point
+        assert outcome.stderr == heading.removesuffix(" is") + ".\n", outcome
         for depth, section in enumerate(reversed(sections)):
             for outer in passes(loops[:depth], point):
                 check_loop(section + "\n", term, loops[depth:], outer)
