@@ -17,6 +17,7 @@
 6. Every ratio that I'm shown is true, and so is every reason that's given for a verdict.
 7. A step of 1, typed or not, has no effect on my formula, its conditions or a word of its proof.
 8. Wherever a report shows a loop whose step isn't 1, it shows the step too.
+9. I'm never given a formula or a value without being shown which sum it's for.
 
 ## Other rules that a user would notice
 - The term may use the length in polynomials and exponents, but not in `(n - k)!` or `1/(n - k)`.
@@ -73,6 +74,8 @@
 - Each size gets exactly one integer, which may be typed as `10^9`. A second `--at` adds to the first.
 - An undefined or refused term is reported first. Then a wrong `--at` is refused, even if the sum
   would have got a verdict.
-- Only the value is printed, as an integer or a fraction in lowest terms. Values outside the
-  conditions are refused with the first condition that fails, even if the formula would be right.
+- The sum goes to standard error first. If it can't be written, there's no value, and the exit code
+  is 101.
+- Values outside the conditions are refused with the first condition that fails, even if the formula
+  would be right.
 - A value is refused if it needs an exponent or a factorial above a billion, as `2^n` at 10^10 does.

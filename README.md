@@ -117,12 +117,16 @@ Any `--for` may end with `by` and an integer other than 0:
 
 ## A value
 
-`--at` prints only the formula's exact value, as an integer or a fraction in lowest terms:
+`--at` prints the formula's exact value, as an integer or a fraction in lowest terms:
 
     $ out/closed-form '(j - i)/2^j' --for 'i = 0 to n' --for 'j = i to 2n' --at 'n = 3'
+    The sum of (j - i)/2^j for i = 0 to n, for j = i to 2*n.
     107/32
 
-It takes one integer for each size, as in `'n = 10, m = 4'`, and refuses values outside the
+Standard output has only the value. The line before it goes to standard error, and shows how the sum
+was read, as the report would. For a term such as `n^2`, it adds that the terms are all the same.
+
+`--at` takes one integer for each size, as in `'n = 10, m = 4'`, and refuses values outside the
 conditions. It works with `--from` and `--to` too, where a sum with no formula answers as usual.
 
 ## How far to trust it

@@ -1,6 +1,7 @@
 import cli
 import io
 import system { Stdout }
+import unix { Stderr }
 import ./complaint
 import ./coverage
 import ./evaluation
@@ -23,7 +24,7 @@ data Options {
   from: cli.AnyText?,        // the first value of the index, an integer (default 1)
   to: cli.AnyText?,          // the last value, such as n - 1 or 2*n (default n)
   loops: List<cli.AnyText>,  // one loop, such as 'j = i + 1 to n', with the outermost first
-  at: List<cli.AnyText>,     // print only the value at these sizes, such as 'n = 10, m = 4'
+  at: List<cli.AnyText>,     // print the value at these sizes, such as 'n = 10, m = 4'
 }
 
 Options is cli.Cli {
@@ -56,6 +57,15 @@ fn answer(options: Options) -> Exit {
       or nest_report.value returned text
   }
 
+  // A value is only printed once its sum has been shown.
+  claim before Console.print(text) {
+    report.formula returned text
+      or report.no_formula returned text
+      or nest_report.formula returned text
+      or any report.caption(_) returned caption { Stderr.write(caption.bytes) returned :done }
+      or any nest_report.caption(_) returned caption { Stderr.write(caption.bytes) returned :done }
+  }
+
   term = options.term.text()
   (loops, at) = (options.loops.map(each => each.text()), options.at.map(each => each.text()))
   if loops.is_empty() {
@@ -74,14 +84,11 @@ fn answer_range(sum: Problem, at: [Text]) -> Exit {
   point = evaluation.read(at, sum.sizes())
   match summation.solve(sum) {
     :formula(found) => {
-      Console.print(
-        if point is some(sizes) {
-          report.value(sum, found, sizes)
-        } else {
-          report.formula(sum, found)
-        }
-      )
+      if point is some(sizes) {
+        return print_value(report.value(sum, found, sizes), report.caption(sum))
+      }
 
+      Console.print(report.formula(sum, found))
       :formula
     }
     :no_formula(verdict) => {
@@ -94,14 +101,17 @@ fn answer_range(sum: Problem, at: [Text]) -> Exit {
 fn answer_nest(sum: Nest, at: [Text]) -> Exit {
   point = evaluation.read(at, sum.sizes)
   found = summation.solve_nest(sum)
-  Console.print(
-    if point is some(sizes) {
-      nest_report.value(sum, found, sizes)
-    } else {
-      nest_report.formula(sum, found)
-    }
-  )
+  if point is some(sizes) {
+    return print_value(nest_report.value(sum, found, sizes), nest_report.caption(sum))
+  }
 
+  Console.print(nest_report.formula(sum, found))
+  :formula
+}
+
+fn print_value(value: Str, caption: Str) -> Exit {
+  if Stderr.write(caption) is :failed(_) { return :unwritten }
+  Console.print(value)
   :formula
 }
 

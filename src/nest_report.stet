@@ -18,7 +18,7 @@ pub fn formula(nest: Nest, found: NestProof) -> Text {
   var proofs = List<Text>()
   for depth in reverse 0..nest.loops.size { proofs.push(induction(nest, found, depth)) }
   """
-    The sum of {nest.written} for {nest.loops.map(title).join(", for ")} is
+    The {sum_title(nest)} is
 
       {found.formula}
 
@@ -34,6 +34,13 @@ pub fn value(nest: Nest, found: NestProof, point: Point) -> Text {
   proved require nest_proof.holds(nest, found) returns true
 
   "{point.value(found.formula, found.conditions)}"
+}
+
+// The line that goes with a value, which can't show how the sum was read.
+pub fn caption(nest: Nest) -> Text { "The {sum_title(nest)}.\n" }
+
+fn sum_title(nest: Nest) -> Text {
+  "sum of {nest.written} for {nest.loops.map(title).join(", for ")}"
 }
 
 fn show(limit: Affine) -> Text { "{notation.write_affine(limit)}" }

@@ -37,6 +37,9 @@ pub fn value(problem: Problem, found: Proof, point: Point) -> Text {
   "{point.value(found.formula, [Condition { greater: problem.range.length, lesser: "{least}" }])}"
 }
 
+// The line that goes with a value, which can't show how the sum was read.
+pub fn caption(problem: Problem) -> Text { "The {title(problem)}.{constant_term_note(problem)}\n" }
+
 fn title(problem: Problem) -> Text {
   range = problem.range
   "sum of {problem.written} for {range.index} = {range.start} to {range.end()}"

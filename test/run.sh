@@ -36,4 +36,12 @@ if [ -e /dev/full ]; then
       exit 1
     fi
   done
+
+  # Nor is a value given if its sum couldn't be shown.
+  code=0
+  "$PROGRAM" k --at 'n = 3' > out 2> /dev/full || code=$?
+  if [ "$code" != 101 ] || [ -s out ]; then
+    echo "a value with standard error on a full disk: expected just exit code 101, but got $code"
+    exit 1
+  fi
 fi
