@@ -624,3 +624,19 @@ test "a value shows how its sum was read" with scenarios {
     }
   })
 }
+
+fn expect_undefined(arguments: Str, at: Int, is_warned: Bool) {
+  outcome = run_command(arguments)
+  expect outcome.exit_code == 3 and outcome.stdout == ""
+  expect outcome.stderr.contains("undefined at k = {at}, ")
+  expect outcome.stderr.contains("The term may be undefined earlier too") == is_warned
+}
+
+test "the first undefined point is reported, or else there's a warning" with scenarios {
+  with_tool(() => {
+    expect_undefined("'1/(k*(10 - k)!)' --from 0", 0, is_warned: false)
+    expect_undefined("'1/((5 - k)!*(k - 2))'", 2, is_warned: false)
+    expect_undefined("'1/(2^k - 4) + 1/(k - 9)'", 9, is_warned: true)
+    expect_undefined("'1/(2^k - 4) + 1/(k - 9)' --from 9", 9, is_warned: false)
+  })
+}
