@@ -1,5 +1,7 @@
 // These tests run the real main on a simulated machine.
 import server/scenarios { CommandResult, run_command }
+import ./model
+import ./parser
 
 fn with_tool(scene: fn()) { scenarios.run(main, autostart: false, scene) }
 
@@ -638,5 +640,27 @@ test "the first undefined point is reported, or else there's a warning" with sce
     expect_undefined("'1/((5 - k)!*(k - 2))'", 2, is_warned: false)
     expect_undefined("'1/(2^k - 4) + 1/(k - 9)'", 9, is_warned: true)
     expect_undefined("'1/(2^k - 4) + 1/(k - 9)' --from 9", 9, is_warned: false)
+  })
+}
+
+test "no operation on any part hides an earlier point without a warning" with scenarios {
+  parts = ["k - 2", "2^k - 4", "k^k - 4", "(7 - k)! - 6", "(k - 3)*(7 - k)!", "(7 - k)! - (6 - k)!"]
+  operation = each(
+    "1/(X)",
+    "(X)^-2",
+    "(X)^(k - 5)",
+    "0^(0*(X) + k - 2)",
+    "(0/(X) + k)!",
+    "(X - X - 1 + k^2 - k)!",
+  )
+  with_tool(() => {
+    for part in parts {
+      term = operation.replace("X", "({part})") + " + 1/(k - 9)"
+      written = parser.parse(term)
+      first = List.filled_by(9, at => at + 1).first_where(k => model.value(written, k, 0) is none)
+      stderr = run_command("'{term}'").stderr
+      expect stderr.contains("undefined at k = {first else panic("9 is undefined")}, ")
+        or stderr.contains("The term may be undefined earlier too")
+    }
   })
 }

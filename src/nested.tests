@@ -100,14 +100,14 @@ fn Drawing.divisor(edit self, depth: Int) -> Tree {
   match @pick(0, if depth <= 0 { 2 } else { 6 }) {
     0 => @fraction(depth)
     1 => :power(@disguised(@base(), depth - 1), @disguised(@exponent(), depth))
-    2 => :factorial(@disguised(@linear(if @may_fall { -1 } else { 0 }), depth))
+    2 => :factorial(@disguised(@factorial_argument(), depth))
     3 => :product(@divisor(depth - 1), @divisor(depth - 1))
     4 => :quotient(@divisor(depth - 1), @divisor(depth - 1))
     5 => :power(@divisor(depth - 1), @disguised(:number(@pick(-2, 2)), depth - 1))
 
     // This has a zero that no single factor shows.
     else => {
-      argument = @linear(0)
+      argument = @factorial_argument()
       multiple: Tree = :product(@fraction(depth - 1), :factorial(argument))
       :difference(:factorial(:sum(argument, :number(1))), multiple)
     }
@@ -132,6 +132,12 @@ fn Drawing.linear(edit self, least_slope: Int) -> Tree {
     1 | 2 => :sum(:index, offset)
     else => :difference(:product(:number(2), :index), offset)
   }
+}
+
+// A factorial that falls from well above the start leaves room for an earlier undefined point.
+fn Drawing.factorial_argument(edit self) -> Tree {
+  if @may_fall and @pick(0, 2) > 0 { return :difference(:number(@pick(5, 9)), :index) }
+  @linear(if @may_fall { -1 } else { 0 })
 }
 
 fn Drawing.base(edit self) -> Tree {

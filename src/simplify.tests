@@ -95,7 +95,7 @@ test "agrees with a calculator" (left: List<Piece>, right: List<Piece>, start: S
 type Start = Int where -3 <= it <= 6
 
 // Returns true if the term was accepted. It may not be refused.
-fn expect_agreement(tree: Tree, start: Int, finds_the_earliest: Bool) -> Bool {
+fn expect_agreement(tree: Tree, start: Int) -> Bool {
   simplified = from(start, tree.typed()) catch Undefined(found) {
     at = found.at.to_int() else panic("the point is small")
     expect at >= start and tree.value(at, 2) is none
@@ -104,10 +104,7 @@ fn expect_agreement(tree: Tree, start: Int, finds_the_earliest: Bool) -> Bool {
       :negative_factorial => part.whole() is some(argument) and argument < 0
     }
 
-    if finds_the_earliest {
-      for k in start..at { expect tree.value(k, 2) is not none }
-    }
-
+    for k in start..at { expect tree.value(k, 2) is not none }
     return false
   }
 
@@ -119,7 +116,6 @@ fn expect_agreement(tree: Tree, start: Int, finds_the_earliest: Bool) -> Bool {
   true
 }
 
-// A falling factorial such as (5 - k)! hides the operations on it, as NOTES.md says.
 test "nested terms agree with a calculator" (
   seed: Int,
   depth: Depth,
@@ -127,16 +123,22 @@ test "nested terms agree with a calculator" (
   may_fall: Bool,
 ) {
   tree = nested.draw(seed, depth, may_fall)
-  _ = expect_agreement(tree, start, finds_the_earliest: not may_fall)
+  _ = expect_agreement(tree, start)
 }
 
 test "many deep terms are accepted, and many are undefined" {
   var accepted = 0
   for seed in 0..200 {
-    if expect_agreement(nested.draw(seed, 3), seed % 6, finds_the_earliest: true) { accepted += 1 }
+    if expect_agreement(nested.draw(seed, 3), seed % 6) { accepted += 1 }
   }
 
   expect 50 <= accepted <= 150
+}
+
+test "a factorial such as (5 - k)! hides no earlier point" {
+  for seed in 0..600 {
+    _ = expect_agreement(nested.draw(seed, 2, may_fall: true), seed % 4 - 3)
+  }
 }
 
 // Each of these is 1 wherever X is defined and isn't 0.
