@@ -18,6 +18,8 @@
 7. A step of 1, typed or not, has no effect on my formula, its conditions or a word of its proof.
 8. Wherever a report shows a loop whose step isn't 1, it shows the step too.
 9. I'm never given a formula or a value without being shown which sum it's for.
+10. What I'm told about a refused or undefined sum is true, and a point is the first undefined one
+    unless I'm warned.
 
 ## Other rules that a user would notice
 - The term may use the length in polynomials and exponents, but not in `(n - k)!` or `1/(n - k)`.
@@ -31,8 +33,8 @@
   so. A length that cancels, as in `1/k + n - n`, doesn't count.
 - A term that uses only the length, such as `n^2`, is a constant, and the report points that out.
 - The factorial of a negative number is undefined, even in a divisor. `0^0` is 1.
-- Of several undefined points, the earliest that was found is reported. Nothing is looked for in an
-  operation on a part that's refused, that divides by a plain 0 or that has a negative factorial.
+- Any part that would be refused brings the warning that the term may be undefined earlier too, unless
+  the point is the first of the range. That includes a divisor such as `(5 - k)! - 6`.
 - `1/2k`, `3^2k`, `2e-3` and `k!!` are refused, since people read them in different ways. `2k!` is
   `2*(k!)`, `-k^2` is `-(k^2)`, and `**` means `^`.
 - A letter that's refused as a function is reported before anything else about the term's parts, even

@@ -58,6 +58,8 @@ Build it with `stet release -o out/closed-form`, and then:
     One that uses the length, such as n choose k, is refused.
   - A divisor has to simplify to one product, so `1/(2^k + 1)` is refused. The length can only be in
     its exponents.
+- **An undefined term** is reported at its first undefined point. If a part that can't be handled
+  might hide an earlier one, as in `1/(2^k - 4) + 1/(k - 9)`, the message says so.
 
 Most sums take a few milliseconds. The work grows quickly with the degree, and with the gap between
 two factors: `k^1000` and `1/(k(k + 500))` take about 20 seconds, `1/(k^70 + 1)` about a minute, and

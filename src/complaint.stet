@@ -93,9 +93,15 @@ fn undefined_by(part: Expression, cause: Cause) -> Text {
 
 fn undefined(found: Undefined, range: Range) -> Text {
   cause = undefined_by(found.part, found.cause)
+  warning = if found.may_be_late {
+    "\nThe term may be undefined earlier too, because of a part that can't be handled."
+  } else {
+    ""
+  }
+
   """
     the term is undefined at {range.index} = {found.at}, where {cause}.
-    So the sum has no value for any {range.length} >= {range.length_reaching(found.at)}, and no formula is given.
+    So the sum has no value for any {range.length} >= {range.length_reaching(found.at)}, and no formula is given.{warning}
     """
 }
 

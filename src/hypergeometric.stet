@@ -8,8 +8,8 @@ import ./integers { Count, integer }
 import ./polynomial { Polynomial }
 import ./rational { Rational }
 
-// ((slope*k + offset)!)^power
-pub data Factorial { slope: Count, offset: Integer, power: Count } where slope > 0 and power != 0
+// ((slope*k + offset)!)^power. The slope is only negative in the search for an undefined point.
+pub data Factorial { slope: Count, offset: Integer, power: Count } where slope != 0 and power != 0
 
 pub fn Factorial.argument(self) -> Polynomial { Polynomial.linear(integer(@slope), @offset) }
 

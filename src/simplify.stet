@@ -15,7 +15,8 @@ pub data Scope { index: Text, start: Integer, fixed: Text? = none }
 pub type Cause = zero_divisor | negative_factorial
 
 // When the index is `at`, `part` is a divisor that's 0, or the negative argument of a factorial.
-pub data Undefined { at: Integer, part: Expression, cause: Cause }
+// No earlier point is undefined, unless `may_be_late`.
+pub data Undefined { at: Integer, part: Expression, cause: Cause, may_be_late: Bool = false }
 
 pub type Reason = name | divisor | fixed_divisor | exponent | base | factorial
 pub data Unsupported { part: Expression, reason: Reason }
@@ -24,20 +25,29 @@ pub data Unsupported { part: Expression, reason: Reason }
 pub fn simplify(expression: Expression, scope: Scope) -> Combination {
   var reader = Reader { scope }
   simplified = reader.visit(expression)
-  if reader.undefined is some(earliest) { fail earliest }
+  if reader.undefined is some(found) {
+    fail if simplified is none { earliest(expression, scope, found) } else { found }
+  }
+
   if reader.unsupported is some(first) { fail first }
   simplified else panic("a part is only given up for a reason")
 }
 
-// A visit carries on after trouble, in case another part is undefined sooner.
-type Reader { scope: Scope, undefined: Undefined? = none, unsupported: Unsupported? = none }
+// A visit carries on after trouble, in case another part is undefined sooner. With `keeps_falling`,
+// a factorial such as (5 - k)! has a Combination, which only holds before the undefined point.
+type Reader {
+  scope: Scope,
+  keeps_falling: Bool = false,
+  undefined: Undefined? = none,
+  unsupported: Unsupported? = none,
+}
 
 fn Reader.note_undefined(edit self, at: Integer, part: Expression, cause: Cause) {
   if @undefined is some(known) and not integers.is_less(at, known.at) { return }
   @undefined = Undefined { at, part, cause }
 }
 
-fn Reader.refuse(edit self, part: Expression, reason: Reason) -> Combination? {
+fn Reader.refuse<T>(edit self, part: Expression, reason: Reason) -> T? {
   if @unsupported is none { @unsupported = Unsupported { part, reason } }
   none
 }
@@ -109,19 +119,80 @@ fn exponential(base: Rational, exponent: Linear) -> Term {
 }
 
 fn Reader.visit_factorial(edit self, argument: Expression) -> Combination? {
-  linear = to_linear(try @visit(argument)) else return @refuse(argument, :factorial)
-  if not linear.fixed_slope.is_zero() { return @refuse(argument, :factorial) }
-  if first_negative(linear, @scope.start) is some(at) {
-    @note_undefined(at, argument, :negative_factorial)
-    return none
-  }
-
+  linear = try @visit_argument(argument)
   if linear.is_constant() {
     return constant(Rational(integers.factorial(linear.offset), integer(1)))
   }
 
   factorial = Factorial { slope: integers.to_count(linear.slope), offset: linear.offset, power: 1 }
   Combination([Term { ..Term.of(Fraction.one()), factorials: [factorial] }])
+}
+
+// Returns none if the factorial of this argument has no Combination.
+fn Reader.visit_argument(edit self, argument: Expression) -> Linear? {
+  linear = to_linear(try @visit(argument)) else return @refuse(argument, :factorial)
+  if not linear.fixed_slope.is_zero() { return @refuse(argument, :factorial) }
+  at = first_negative(linear, @scope.start) else return linear
+  @note_undefined(at, argument, :negative_factorial)
+  if @keeps_falling and at != @scope.start { linear } else { none }
+}
+
+// A visit skips every operation on a part that it gave up, so it misses the 2 in
+// 1/((5 - k)!*(k - 2)). This looks again.
+fn earliest(expression: Expression, scope: Scope, found: Undefined) -> Undefined {
+  if found.at == scope.start { return found }
+  var reader = Reader { scope, keeps_falling: true, undefined: found }
+  saw_all = {
+    reader.search(expression)
+    reader.unsupported is none
+  } catch integers.TooLarge(_) {
+    false
+  }
+
+  first = reader.undefined else panic("a point is only replaced by an earlier one")
+  Undefined { ..first, may_be_late: not saw_all and first.at != scope.start }
+}
+
+// Notes what a visit would, but multiplies out only what it has to. The gap between two factorials
+// can be far too large for that.
+fn Reader.search(edit self, expression: Expression) {
+  match expression {
+    :number(_) | :name(_) => {}
+    :sum(parts) | :product(parts) => for part in parts { @search(part) }
+    :negative(inner) => @search(inner)
+    :reciprocal(inner) => {
+      @search(inner)
+      @search_factor(inner, inner)
+    }
+    :power(base, exponent) => {
+      @search(base)
+      match @fixed_exponent(exponent) {
+        some(times) => if times.negative { @search_factor(base, base) }
+        none => _ = @visit(expression)
+      }
+    }
+    :factorial(argument) => _ = @visit_argument(argument)
+  }
+}
+
+// Notes where the divisor is 0 because this factor of it is. The divisor has been searched.
+fn Reader.search_factor(edit self, factor: Expression, divisor: Expression) {
+  match factor {
+    :product(factors) => for each in factors { @search_factor(each, divisor) }
+    :negative(inner) => @search_factor(inner, divisor)
+    :reciprocal(_) | :factorial(_) => {}
+    :power(base, exponent) => {
+      if @fixed_exponent(exponent)?.sign() == 1 { @search_factor(base, divisor) }
+    }
+    :number(_) | :name(_) | :sum(_) => {
+      if @visit(factor) is some(value) { _ = @invert(value, divisor) }
+    }
+  }
+}
+
+// Returns none unless it's the same integer everywhere.
+fn Reader.fixed_exponent(edit self, exponent: Expression) -> Integer? {
+  (try to_constant(try @visit(exponent))).to_integer()
 }
 
 // Returns the first k from `start` on at which slope*k + offset is negative.

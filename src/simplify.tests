@@ -13,6 +13,7 @@ fn trouble(start: Int, text: Str) -> Text {
   _ = from(start, text) catch e {
     return match e {
       Undefined(found) => "{found.cause.name} {found.part} at {found.at}"
+        + if found.may_be_late { " or earlier" } else { "" }
       Unsupported(found) => "{found.reason.name} {found.part}"
       else => "{e}"
     }
@@ -48,7 +49,24 @@ test "an undefined point is found even if it would cancel" {
 }
 
 test "the earliest undefined point is the one reported" {
-  expect trouble(1, "(7 - k)! + k^k + 1/(k - 9) + 1/(k - 3)") == "zero_divisor k - 3 at 3"
+  expect trouble(1, "(7 - k)! + 1/(k - 9) + 1/(k - 3)") == "zero_divisor k - 3 at 3"
+  expect trouble(1, "1/((5 - k)! - (4 - k)!)") == "zero_divisor (5 - k)! - (4 - k)! at 4"
+  expect trouble(1, "((5 - k)!*(k - 2))^-1") == "zero_divisor (5 - k)!*(k - 2) at 2"
+  expect trouble(1, "(2 - k + 0*(5 - k)!)!") == "negative_factorial 2 - k + 0*(5 - k)! at 3"
+  expect trouble(1, "1/((k - 2)/((k - 2)*(5 - k)!))") == "zero_divisor (k - 2)*(5 - k)! at 2"
+}
+
+test "finding it doesn't multiply out a product's factorials" {
+  divisor = "k!*(k + 10^8)!*(10^30 - k)!*(10^20 - 10^10*k)!*(k - 10^9)"
+  expect trouble(1, "1/({divisor})") == "zero_divisor {divisor} at 1000000000"
+}
+
+test "a part that's refused, or is too large, may hide an earlier point" {
+  expect trouble(1, "(7 - k)! + k^k + 1/(k - 9) + 1/(k - 3)")
+    == "zero_divisor k - 3 at 3 or earlier"
+  expect trouble(1, "1/((5 - k)! - 6)") == "negative_factorial 5 - k at 6 or earlier"
+  expect trouble(1, "1/((5 - k)! - (10^10 - k)!)") == "negative_factorial 5 - k at 6 or earlier"
+  expect trouble(1, "1/(k^k*(k - 1)) + 1/(k - 9)") == "zero_divisor k^k*(k - 1) at 1"
 }
 
 test "a point outside the range is no trouble" {
@@ -98,7 +116,7 @@ type Start = Int where -3 <= it <= 6
 fn expect_agreement(tree: Tree, start: Int) -> Bool {
   simplified = from(start, tree.typed()) catch Undefined(found) {
     at = found.at.to_int() else panic("the point is small")
-    expect at >= start and tree.value(at, 2) is none
+    expect at >= start and tree.value(at, 2) is none and not found.may_be_late
     expect model.value(found.part, at, 2) is some(part) and match found.cause {
       :zero_divisor => part.top.is_zero()
       :negative_factorial => part.whole() is some(argument) and argument < 0
