@@ -664,3 +664,21 @@ test "no operation on any part hides an earlier point without a warning" with sc
     }
   })
 }
+
+test "loops that work for some large sizes aren't said to leave only small ones" with scenarios {
+  with_tool(() => {
+    square = over("1", ["i = 1 to n", "j = n + 2 to i + m", "k = 3 to i"])
+    expect_value("{square} --at 'm = 100, n = 100'", "323400")
+    expect_refused("{square} --at 'm = 101, n = 100'", "condition n >= m")
+
+    // No loop ends too early here, but only because of what's odd and what's even.
+    last = "a = 2j + 3 to 0 by -1"
+    subtle = ["i = -1 to -1", "j = 3i to i + 3 by 2", "k = 2i + 4j + 11 to -1 by -2", last]
+    expect_refused(over("1", subtle), "can't handle the loop {last}. ")
+    expect_refused(over("1", subtle), "found no conditions")
+    expect_refused(
+      over("1", ["i = 1 to n", "j = 2i to n"]),
+      "would leave only small sizes, or none",
+    )
+  })
+}
