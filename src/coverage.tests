@@ -1,4 +1,5 @@
 import random
+import ./complaint
 import ./expansion
 import ./loops
 import ./parser
@@ -90,4 +91,27 @@ fn expect_right_conditions(typed: [loops.Typed]) {
       least_count <= 0
     }
   }
+}
+
+// With limits like these, sizes that work at 7 go on working as they grow.
+test "loops that add something at large sizes get conditions, and a refusal's reason is true" {
+  typed: List<loops.Typed> = [
+    loops.Typed { index: "i", first: each("1", "m"), last: "n" },
+    loops.Typed {
+      index: "j",
+      first: each("i + 1", "n + 2", "m + i"),
+      last: each("i + m", "m", "n"),
+    },
+    loops.Typed { index: "k", first: each("3", "i + 2", "m + 2"), last: each("i", "j", "n") },
+  ]
+
+  _ = conditions(nest.read("1", typed.map(each => each.text()))) catch TooNarrow(found) {
+    runs = loops.points(7, 9).map(point => loops.run("1", typed, point))
+    working = runs.filter(run => run.least_count >= 0)
+    expect working.all(run => run.total.top.is_zero())
+    expect working.is_empty() or not complaint.too_narrow(found).contains("only small sizes")
+    return
+  }
+
+  expect_right_conditions(typed)
 }
