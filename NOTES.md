@@ -1,9 +1,9 @@
 # Notes
 
 ## Open questions about the spec
-- Should `i = 1 to n by 2` get a formula? Its last value depends on whether n is odd, so it would
-  take rounding or cases, which no formula here has. It's refused and named, and I'm told to try 2n
-  or 2n + 1 in place of n.
+- Should `j = 2i to n` inside `i = m to n` get a formula? The only large sizes that are safe have
+  `n = m - 1`, where it's never reached, so the formula would cover just the empty sum. It's refused,
+  and I'm told that no conditions were found that let it be reached at large sizes.
 
 ## Rules that must always hold
 1. A formula that's printed equals my sum, for every length that it says it covers. For all sizes
@@ -62,10 +62,10 @@
 - A part with no letter that's undefined, such as `1/0`, is reported with exit code 3.
 - The conditions keep each loop from ending more than one step before its start whenever it's
   reached. They allow all sizes at which every loop runs whenever it's reached, and none follows from
-  the rest.
-- The outermost loop that leaves only small sizes, or none, is refused and named. Sizes are only
-  small if they can't all be large at once. That includes `i = 5 to 1`, `i = n to 10` and
-  `i = 1 to n by -1`.
+  the rest, except for reasons that hold only for integers.
+- Each loop adds at most one condition, outermost first, and keeps those before it. The first loop for
+  which none is found that allows large sizes is refused and named. Sizes are only small if they can't
+  all be large at once. That includes `i = 5 to 1`, `i = n to 10` and `i = 1 to n by -1`.
 - A letter that cancels, as c does in `i + c - c`, is still a size.
 - The report gives the sum, the formula, the sizes and the conditions, and then each loop's proof,
   innermost first. With several sizes, a formula's shared factors are taken out.

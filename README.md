@@ -90,8 +90,11 @@ A proof by induction for each loop follows, innermost first. Each shows why the 
   out, and allow at least all the sizes at which every loop runs whenever it's reached.
 - **The limit** is that the conditions have to let all the sizes be large. A loop that would leave
   only small sizes, or none, is refused and named. Inside `i = 1 to n`, that goes for `j = 2i to n`,
-  `j = i + 2 to n` and `j = i to 100`. So it does for a loop that's only kept from ending too low by
+  `j = i + 2 to n` and `j = i to 100`. If the command finds no conditions, but can't tell that none
+  exist, its refusal says that instead. That includes a loop that's only kept from ending too low by
   a long argument about divisibility, which the command can't follow.
+- **The conditions are compared as if sizes could be fractions.** So one may follow from the others,
+  or no sizes may meet them all, for reasons that hold only for integers.
 
 Six loops with a cubic term take a second or two at most with six sizes. With twelve sizes, and limits
 that also use outer indexes, the report has 8 MB and takes about 5 seconds.
@@ -208,6 +211,6 @@ of the answer and check it. `meaning`, `degrees`, `multiples` and `equation_lemm
 and definitions for the claims.
 
 For loops, `nest` reads them, `stride` finds what their steps leave over, and `expansion` multiplies
-the term out into a `multivariate` value. `coverage` finds the conditions, with `simplex`, and
+the term out into a `multivariate` value. `coverage` finds the conditions, with `simplex` and `shadow`, and
 `telescoping` adds up each loop. `nest_proof`, `landing` and `reach` write the proof and check it, with
 `bound`, and `nest_report` words it. `evaluation` is `--at`.

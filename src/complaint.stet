@@ -62,8 +62,14 @@ const limit_shape = "an integer plus integer multiples of letters, such as 2*n -
 
 pub fn too_narrow(found: TooNarrow) -> Text {
   room = if found.step == integer(1) { "one below" } else { "one step before" }
+  reason = if found.is_certain {
+    "this one would leave only small sizes, or none"
+  } else {
+    "the command found no conditions that ensure that and let this loop be reached at large sizes. It can't tell that none exist"
+  }
+
   """
-    can't handle the loop {found.typed}. A formula needs each loop to end at most {room} its start, and this one would leave only small sizes, or none.
+    can't handle the loop {found.typed}. A formula needs each loop to end at most {room} its start, and {reason}.
     {no_verdict}
     """
 }

@@ -5,26 +5,60 @@ import big { Integer }
 import ./affine { Affine }
 import ./integers { integer }
 import ./nest { Loop, Nest }
+import ./shadow
 import ./simplex
 
-// With this loop, the sizes couldn't all be large.
-pub data TooNarrow { typed: Text, step: Integer }
+// With this loop, no conditions were found that let the sizes all be large. If `is_certain`, there
+// are none.
+pub data TooNarrow { typed: Text, step: Integer, is_certain: Bool }
 
 // Returns values that the sizes mustn't make negative. None follows from the others.
 pub fn conditions(sum: Nest) -> List<Affine> {
   var found = List<Affine>()
   for depth, each in sum.loops {
-    found.push(condition_for(each, sum.loops[..depth], found) else continue)
-    if not allows_large_sizes(found) { fail TooNarrow { typed: each.typed, step: each.step } }
+    outer = sum.loops[..depth]
+    found.push(condition_for(each, outer, found) else continue)
+    if allows_large_sizes(found) { continue }
+    _ = found.pop()
+    found.push(other_condition(each, outer, found) else fail TooNarrow {
+      typed: each.typed,
+      step: each.step,
+      is_certain: leave_only_small_sizes(sum.loops[..depth + 1]),
+    })
   }
 
-  for at in reverse 0..found.size {
-    margin = found.remove(at)
-    is_implied = simplex.lower_bound(margin, found) is some(bound) and not bound.rest.negative
-    if not is_implied { found.insert(at, margin) }
+  simplex.without_implied(found)
+}
+
+// A loop's worst pass may never be reached at some sizes. Inside i = 1 to n and j = i + 1 to m,
+// k = i + 2 to n is safe when m = n. But it's no use to cover only sizes that reach no pass.
+fn other_condition(inner: Loop, outer: [Loop], known: [Affine]) -> Affine? {
+  ways_out(shadow.possible(inner, outer, known), known)
+    .first_where(margin => simplex.is_consistent(nest.facts_inside(outer, known + [margin])))
+}
+
+// It only goes by conditions that can't be avoided, so it's never true by mistake.
+fn leave_only_small_sizes(loops: [Loop]) -> Bool {
+  var needed = List<Affine>()
+  for depth, each in loops {
+    region = shadow.certain(each, loops[..depth], needed)
+    if not simplex.is_consistent(region) { continue }
+    match ways_out(region, needed) {
+      [] => return true
+      [only] => needed.push(only)
+      else => {}
+    }
   }
 
-  found
+  false
+}
+
+// Integer sizes are outside a region just when they break one of its limits. This returns a
+// condition for each that large sizes can break.
+fn ways_out(region: [Affine], known: [Affine]) -> List<Affine> {
+  simplex.without_implied(region)
+    .map(margin => Affine.constant(integer(-1)).sub(margin).tightened())
+    .filter(margin => allows_large_sizes(known + [margin]))
 }
 
 // Returns none if the conditions that are known already suffice.

@@ -37,6 +37,11 @@ test "only the passes that reach a loop count" {
   expect_conditions(["i = 0 to n", "j = 1 to 2i", "k = 2 to 2i - 1"], ["n + 1"])
 }
 
+test "a loop may be safe only at sizes that skip its worst pass" {
+  expect_conditions(["i = 1 to n", "j = n + 2 to i + m", "k = 3 to i"], ["n", "m - n", "n - m"])
+  expect_conditions(["i = 1 to n", "j = i + 1 to m", "k = i + 2 to n"], ["n", "m - n", "n - m"])
+}
+
 test "the steps may be all that keeps a loop from ending too early" {
   expect_conditions(["i = 0 to 2n by 2", "j = 1 to i", "k = 2 to i - 1"], ["n + 1"])
   expect_conditions(
@@ -49,6 +54,16 @@ test "a loop that leaves only small sizes, or none, is named" {
   typed = each("j = 2i to n", "j = i + 2 to n", "j = i to 1000", "j = 5 to 1", "j = m to 3")
   expect conditions(nest.read("1", ["i = 1 to n", typed, "k = 1 to p"])) fails TooNarrow {
     typed,
+    is_certain: true,
+    ..,
+  }
+}
+
+test "a loop that's only safe if it's never reached is refused, but not for leaving small sizes" {
+  typed = each("j = 2i to n", "j = i + 2 to n", "j = 5 to 1")
+  expect conditions(nest.read("1", ["i = m to n", typed])) fails TooNarrow {
+    typed,
+    is_certain: false,
     ..,
   }
 }
@@ -56,7 +71,7 @@ test "a loop that leaves only small sizes, or none, is named" {
 test "conditions that only clash together name the later loop" {
   typed = each("k = 2j to n", "k = j + 3 to n")
   clashing = nest.read("1", ["i = 1 to n", "j = 1 to m", "l = i + 1 to m", typed])
-  expect conditions(clashing) fails TooNarrow { typed, .. }
+  expect conditions(clashing) fails TooNarrow { typed, is_certain: true, .. }
 }
 
 fn is_met(margin: Affine, point: Map<Text, Int>) -> Bool {

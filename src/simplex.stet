@@ -33,6 +33,18 @@ pub fn is_consistent(facts: [Affine]) -> Bool {
   lower_bound(Affine.constant(integer(0)), facts) is some(found) and not found.scale.is_zero()
 }
 
+// Leaves out each fact that follows from the rest, if they're allowed fractions.
+pub fn without_implied(facts: [Affine]) -> List<Affine> {
+  var kept = copy facts
+  for at in reverse 0..kept.size {
+    fact = kept.remove(at)
+    is_implied = lower_bound(fact, kept) is some(bound) and not bound.rest.negative
+    if not is_implied { kept.insert(at, fact) }
+  }
+
+  kept
+}
+
 // The entries times the weights should add up to `value`, which is never negative. A row that
 // doesn't solve for a weight yet falls short by all of its value.
 type Row { entries: List<Rational>, value: Rational, solves: Size? = none }

@@ -45,7 +45,7 @@ pub fn solve(problem: Problem) -> Answer {
   :formula(candidate)
 }
 
-// Fails with TooNarrow if a loop leaves only small sizes. Otherwise there's always a formula.
+// Fails with TooNarrow if no conditions are found. Otherwise there's always a formula.
 pub fn solve_nest(nest: Nest) -> NestProof {
   claim if succeeds { nest_proof.holds(nest, result) returns true }
 

@@ -141,6 +141,8 @@ for term, text in [
     ("k", "i = 1 to n + 1, j = 2*i to 2*n + 1, k = i + 1 to n"),
     ("l", "i = 1 to n + 1, j = 2*i to 2*n + 2, k = j to 2*n + 1, l = i + 1 to n"),
     ("k", "i = 0 to n, j = 1 to 2*i, k = 2 to 2*i - 1"),
+    ("k", "i = 1 to n, j = n + 2 to i + m, k = 3 to i"),
+    ("j", "i = 2*n to 2 by -2, j = i + 2 to 2*m by 2, k = i + 3 to 2*n"),
     ("i*2^j", "i = 1 to n - 1, j = i - 1 to 0 by -1"),
     ("(-1)^i*i^2 + (-2/3)^i", "i = m to m + 4*n + 2 by 4"),
     ("j/2^i", "i = 3*n to -1 by -3, j = 0 to i + 1"),

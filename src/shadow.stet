@@ -1,0 +1,53 @@
+// Finds the sizes at which a loop is reached and ends too early, by eliminating the outer indexes.
+// Each answer is a list of values, and stands for the sizes that make none of them negative.
+import ./affine { Affine }
+import ./integers { integer }
+import ./letters { Letter }
+import ./nest { Loop }
+import ./simplex
+
+// The loop never ends too early at any other sizes that meet the conditions.
+pub fn possible(inner: Loop, outer: [Loop], conditions: [Affine]) -> List<Affine> {
+  var facts = too_early(inner, outer, conditions)
+  for each in reverse outer { facts = eliminate(facts, each.index, needs_integer: false) }
+  facts
+}
+
+// The loop does end too early at all of these sizes.
+pub fn certain(inner: Loop, outer: [Loop], conditions: [Affine]) -> List<Affine> {
+  var facts = too_early(inner, outer, conditions)
+
+  // Each index comes to stand for its count of steps, which may be any integer between its limits.
+  for each in reverse outer {
+    change = each.first.add_multiple(each.step.sub_int(1), Affine.of(each.index))
+    facts = facts.map(fact => fact.add_multiple(fact.slope(each.index), change))
+  }
+
+  for each in reverse outer {
+    facts = eliminate(facts.map(fact => fact.tightened()), each.index, needs_integer: true)
+  }
+
+  facts
+}
+
+fn too_early(inner: Loop, outer: [Loop], conditions: [Affine]) -> List<Affine> {
+  shortfall = Affine.constant(inner.step.abs().neg()).sub(inner.travel(outer))
+  nest.facts_inside(outer, conditions) + [shortfall]
+}
+
+// Says that each lower limit on the index is at most each upper one, as Fourier and Motzkin do.
+// With `needs_integer`, they have to be so far apart that an integer fits, as in Pugh's dark
+// shadow.
+fn eliminate(facts: [Affine], index: Letter, needs_integer: Bool) -> List<Affine> {
+  var left = facts.filter(fact => fact.slope(index).is_zero())
+  for lower in facts.filter(fact => fact.slope(index).sign() > 0) {
+    for upper in facts.filter(fact => fact.slope(index).sign() < 0) {
+      (rise, fall) = (lower.slope(index), upper.slope(index).neg())
+      gap = if needs_integer { rise.sub_int(1).mul(fall.sub_int(1)) } else { integer(0) }
+      left.push_unique(lower.scale(fall).add_multiple(rise, upper).sub(Affine.constant(gap)))
+    }
+  }
+
+  // Otherwise their number could be squared for each index.
+  if left.size > facts.size { simplex.without_implied(left) } else { left }
+}
