@@ -682,3 +682,18 @@ test "loops that work for some large sizes aren't said to leave only small ones"
     )
   })
 }
+
+test "a loop isn't said to need rounding if an outer loop's limits may spare it that"
+    with scenarios {
+  with_tool(() => {
+    outer = each("i = 1 to 1", "i = 2n to 2n", "i = 1 to n")
+    expect_refused(
+      over("1", [outer, "j = 1 to i by 2"]),
+      "the loop j = 1 to i by 2. Its last value may need rounding",
+    )
+    expect_refused(
+      over("1", [outer, "j = 1 to m by 2"]),
+      "the loop j = 1 to m by 2. Its last value would need rounding",
+    )
+  })
+}
