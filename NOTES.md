@@ -52,7 +52,8 @@
 - A step has no letters and comes to an integer other than 0, so it may be typed as `2^3`. Any other
   is refused with exit code 2, the loop's name and what a step has to be.
 - What's left over when the step divides `end - start` has to be the same for all sizes, and for all
-  values that the outer steps allow their indexes. Otherwise the loop is refused and named.
+  values that the outer steps allow their indexes. Otherwise the loop is refused and named. If
+  `end - start` has an outer index, I'm only told that it may need rounding.
 - A single loop with a step of 1 is answered just as `--from` and `--to` are, if they could give its
   range and would pick its index. They'd pick k for the term `1`, so `1 --for 'i = 1 to n'` gets the
   report for loops.

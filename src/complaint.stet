@@ -51,11 +51,21 @@ pub fn about_loops(refusal: nest.Refusal) -> Text {
     :inner_index(typed, index) =>
       "a limit of the loop {typed} uses {index}, which is neither a size nor an outer index"
     :bad_step(typed) => "can't handle the step of the loop {typed}. A step has to be an integer other than 0, with no letters"
-    :uneven(typed) => """
-      can't handle the loop {typed}. Its last value would need rounding, since its step doesn't always leave the same remainder of end - start. With a step of 2, for example, try 2n or 2n + 1 in place of n.
-      {no_verdict}
-      """
+    :uneven(typed, is_certain) => uneven(typed, is_certain)
   }
+}
+
+fn uneven(typed: Str, is_certain: Bool) -> Text {
+  reason = if is_certain {
+    "would need rounding, since its step doesn't always leave"
+  } else {
+    "may need rounding, since the command can't tell that its step always leaves"
+  }
+
+  """
+    can't handle the loop {typed}. Its last value {reason} the same remainder of end - start. With a step of 2, for example, try 2n or 2n + 1 in place of n.
+    {no_verdict}
+    """
 }
 
 const limit_shape = "an integer plus integer multiples of letters, such as 2*n - i + 1"

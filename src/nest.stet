@@ -159,7 +159,7 @@ pub type Refusal =
   | bad_limit(typed: Text, limit: Expression)
   | inner_index(typed: Text, Letter)
   | bad_step(typed: Text)
-  | uneven(typed: Text)
+  | uneven(typed: Text, is_certain: Bool)
 
 // Returns none unless there's one loop, and --from and --to could give its sum with its index.
 pub fn read_as_range(term_text: Str, loop_texts: [Text]) -> Problem? {
@@ -187,7 +187,12 @@ pub fn read(term_text: Str, loop_texts: [Text]) -> Nest {
       typed: header.typed,
     })
 
-    if loops[depth].find_stop(loops[..depth]) is none { fail Refusal.uneven(header.typed) }
+    if loops[depth].find_stop(loops[..depth]) is none {
+      // An outer loop of one pass could leave just one remainder, and `find_stop` wouldn't see
+      // that.
+      varying = loops[depth].last.sub(loops[depth].first).letters()
+      fail Refusal.uneven(header.typed, is_certain: not varying.any(letter => indexes.has(letter)))
+    }
   }
 
   limits = Expression.sum(headers.flat_map(header => [header.first, header.last]))

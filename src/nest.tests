@@ -58,7 +58,7 @@ test "a loop stops at the last value that hasn't passed its end" {
 
 test "a loop whose last value would need rounding is refused" {
   typed = each("j = 1 to n by 2", "j = 2n to 0 by -4", "j = 1 to i by 3", "j = i to n by 2")
-  expect read("1", ["i = 1 to 2n by 2", typed]) fails Refusal.uneven(typed)
+  expect read("1", ["i = 1 to 2n by 2", typed]) fails Refusal.uneven(typed, _)
 }
 
 test "a limit has only whole multiples of letters" {
