@@ -60,9 +60,16 @@ pub fn floor_quotient(dividend: Integer, divisor: Integer) -> Integer {
 pub fn factorial(n: Integer) -> Integer {
   require not n.negative
 
-  var product = integer(1)
-  for factor in 2..=to_count(n) { product = product.mul_int(factor) }
-  product
+  product_above(0, to_count(n))
+}
+
+// Returns (low + 1)*(low + 2)*...*high. Multiplying halves of about the same size is much quicker
+// than going over the whole product again for each factor.
+fn product_above(low: Count, high: Count) -> Integer {
+  if high <= low { return integer(1) }
+  if high == low + 1 { return integer(high) }
+  middle = (low + high) / 2
+  product_above(low, middle).mul(product_above(middle, high))
 }
 
 expect factorial(integer(0)) == integer(1) and factorial(integer(5)) == integer(120)
@@ -73,3 +80,8 @@ expect exact_quotient(integer(0), integer(0)) is none
 expect to_count(integer(10).pow(9)) == 1_000_000_000
 expect to_count(integer(10).pow(10)) fails TooLarge {}
 expect to_count(integer(10).pow(30)) fails TooLarge {}
+
+test "each factorial is a multiple of the one before" {
+  n = each(1..=100)
+  expect factorial(integer(n)) == factorial(integer(n - 1)).mul_int(n)
+}
