@@ -43,7 +43,8 @@
 - Formulas and verdicts go to standard output. Refusals and undefined terms go to standard error. If
   a report can't be written, as on a full disk, the command says so and exits with 101.
 - An exponent, a factorial or a gap between factors that would have to be worked out is refused
-  above a billion, as is the multiple in `--to`. So is an expression that's nested 500 deep.
+  above a billion, as is the multiple in `--to`. So is an expression that's nested 500 deep. A smaller
+  one may still take minutes, or use up the memory.
 
 ### Loops, which are given by `--for`
 - A limit is an integer plus integer multiples of sizes and outer indexes. It may be typed in any

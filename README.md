@@ -59,11 +59,16 @@ Build it with `stet release -o out/closed-form`, and then:
   - A divisor has to simplify to one product, so `1/(2^k + 1)` is refused. The length can only be in
     its exponents.
 - **An undefined term** is reported at its first undefined point. If a part that can't be handled
-  might hide an earlier one, as in `1/(2^k - 4) + 1/(k - 9)`, the message says so.
+  might hide an earlier one, as in `1/(2^k - 4) + 1/(k - 9)`, the message says so. Finding the point
+  is subject to the limits below, so `1/((1000000 - k)! - (5 - k)!)` won't finish.
 
 Most sums take a few milliseconds. The work grows quickly with the degree, and with the gap between
 two factors: `k^1000` and `1/(k(k + 500))` take about 20 seconds, `1/(k^70 + 1)` about a minute, and
-a gap of a million won't finish.
+a gap of a million won't finish. A huge degree, as in `k^1000000000`, can use up the memory.
+
+A value such as `k*k!` at `n = 1000000` takes about two seconds. But putting a huge fraction in lowest
+terms is slow. So huge powers of fractions can take minutes, as `k*0.99^k` does for
+`k = 1 to 1000000`, and so can a huge quotient of factorials, such as `(2k)!/(4^k*k!^2)` has.
 
 ## Nested loops
 
@@ -155,6 +160,8 @@ finishes, or that it answers every sum that it should. That a formula equals you
 checks above.
 - No formula, value or verdict is printed unless the sum's formula or verdict has passed its check. A
   sum that's refused, or found to be undefined, gets none of them.
+- No value is printed until the line that goes with it has been written to standard error. That this
+  line shows the right sum is only tested.
 - A report gives the formula that was checked. A verdict names the kind of formula that was checked,
   "hypergeometric" or "telescoping hypergeometric", and says what is and isn't ruled out.
 - A verdict's equation, `A(k)*X(k + 1) - B(k - 1)*X(k) = C(k)`, is solved by no polynomial X with
@@ -188,7 +195,8 @@ right input, and uses its answer, is only tested.
 - Reading a term, the rules for powers and factorials, and that an undefined point is reported and
   never canceled away. The checks use the same parser and simplifier as the search, so a slip there
   could fool both. Tests draw terms with divisors and factorials inside divisors, exponents and
-  factorials, and compare them with a calculator that uses neither.
+  factorials, and compare them with a calculator that uses neither. They also check that a point is
+  the first undefined one unless there's a warning, and which letters are refused as functions.
 - The checks themselves, apart from what's proved above. Tests give them proofs and verdicts with
   one wrong line. The check on the roots of A and B tries every shift, but if a root may be beyond
   2048 in size, it uses the same root finder as the search.
@@ -196,8 +204,9 @@ right input, and uses its answer, is only tested.
   expect a formula for each.
 - The algebra for nested loops, which the check shares with the search, and which divisors it refuses.
   Tests draw loops and terms, run the loops one pass at a time, and compare the formula, the value
-  and each line of the proof. They also test that the conditions allow enough, and that a refused
-  loop does end too early. They do so with steps too, and check that a report shows each loop's step.
+  and each line of the proof. They also test that the conditions allow enough, and that a loop that's
+  said to leave only small sizes does end too early. They do so with steps too, and check that a
+  report shows each loop's step.
 - The rest of each report's wording, and that each checked text is put in its right place. Python
   reads whole reports with its own parser, adds up the sums, and solves the verdicts' equations
   again.
