@@ -73,6 +73,13 @@ test "the term may use the limit, and the range may be chosen" with scenarios {
   })
 }
 
+test "a second --from or --to replaces the first" with scenarios {
+  with_tool(() => {
+    expect run_command("k --from 0 --from 2 --to m --to 2n").stdout
+      .starts_with("The sum of k for k = 2 to 2*n is\n")
+  })
+}
+
 test "each part of a mixed term has its own ratio" with scenarios {
   with_tool(() => {
     expect run_command("2^k+k*k!").stdout
