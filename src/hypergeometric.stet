@@ -127,8 +127,7 @@ pub fn Term.at(self, slope: Count, offset: Integer) -> Term {
   for each in @factorials {
     moved = each.argument().at(offset)
     if slope == 0 {
-      constant =
-        constant.mul(Rational(integers.factorial(moved), integer(1)).pow(integer(each.power)))
+      constant = constant.mul(Rational.whole(integers.factorial(moved)).pow(integer(each.power)))
     } else {
       factorials.push(Factorial {
         slope: count(each.slope * slope),

@@ -63,7 +63,7 @@ pub fn write_polynomial(polynomial: Polynomial, variable: Str) -> Expression {
   var parts = List<Expression>()
   for power, coefficient in reverse polynomial.coefficients {
     if coefficient.is_zero() { continue }
-    var product = Product.of(Rational(coefficient, integer(1)))
+    var product = Product.of(Rational.whole(coefficient))
     product.include(:name(variable), power)
     parts.push(product.finish())
   }

@@ -24,8 +24,7 @@ spec fn Range.end_at(self, length: Int) -> Int { @slope * length + @offset.value
 pub fn Range.length_reaching(self, point: Integer) -> Integer {
   claim @end_at(result.value() - 1) < point.value() <= @end_at(result.value())
 
-  division = @offset.sub(point).div_rem_floor(integer(@slope)) else panic("the slope isn't 0")
-  division.quotient.neg()
+  integers.floor_quotient(@offset.sub(point), integer(@slope)).neg()
 }
 
 // Where the term has to be defined. The length has no limit, so this has no end.

@@ -55,7 +55,7 @@ fn Reader.refuse<T>(edit self, part: Expression, reason: Reason) -> T? {
 // Returns none if the expression has no Combination.
 fn Reader.visit(edit self, expression: Expression) -> Combination? {
   match expression {
-    :number(n) => constant(Rational(n.to_integer(), integer(1)))
+    :number(n) => constant(Rational.whole(n.to_integer()))
     :name(name) => @visit_name(name)
     :sum(parts) => Combination((try @visit_all(parts)).flat_map(part => part.terms))
     :product(factors) => product(try @visit_all(factors))
@@ -121,7 +121,7 @@ fn exponential(base: Rational, exponent: Linear) -> Term {
 fn Reader.visit_factorial(edit self, argument: Expression) -> Combination? {
   linear = try @visit_argument(argument)
   if linear.is_constant() {
-    return constant(Rational(integers.factorial(linear.offset), integer(1)))
+    return constant(Rational.whole(integers.factorial(linear.offset)))
   }
 
   factorial = Factorial { slope: integers.to_count(linear.slope), offset: linear.offset, power: 1 }
@@ -208,8 +208,7 @@ fn first_negative(linear: Linear, start: Integer) -> Integer? {
   proof integers.sign_by_value(at_start)
   if at_start.negative { return start }
   if not linear.slope.negative { return none }
-  last_allowed = linear.offset.div_rem_floor(linear.slope.neg()) else panic("the slope isn't 0")
-  last_allowed.quotient.add_int(1)
+  integers.floor_quotient(linear.offset, linear.slope.neg()).add_int(1)
 }
 
 // slope*k + fixed_slope*n + offset
