@@ -3,7 +3,6 @@ import ./affine { Affine }
 import ./expansion
 import ./integers { integer }
 import ./notation
-import ./parser
 
 pub data Condition { greater: Text, lesser: Text }
 
@@ -26,9 +25,7 @@ pub fn write(margin: Affine) -> Condition {
 
 // Reads the condition back, as a value that mustn't be negative.
 pub fn Condition.margin(self) -> Affine? {
-  (try expansion.to_affine(parser.parse(@greater))).sub(
-    try expansion.to_affine(parser.parse(@lesser))
-  )
+  (try expansion.parse_affine(@greater)).sub(try expansion.parse_affine(@lesser))
 }
 
 expect "{write(Affine.of('m').sub(Affine.of('n')).add_int(1))}" == "m >= n - 1"

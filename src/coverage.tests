@@ -2,10 +2,9 @@ import random
 import ./complaint
 import ./expansion
 import ./loops
-import ./parser
 
 fn expect_conditions(typed: [Text], margins: [Str]) {
-  expected = margins.filter_map(text => expansion.to_affine(parser.parse(text)))
+  expected = margins.filter_map(text => expansion.parse_affine(text))
   expect conditions(nest.read("1", typed)) == expected
 }
 

@@ -6,6 +6,7 @@ import ./expression { Expression }
 import ./integers
 import ./letters
 import ./multivariate { Multivariate }
+import ./parser
 import ./rational { Rational }
 import ./simplify { Cause }
 
@@ -39,6 +40,8 @@ pub fn expand(written: Expression) -> Multivariate {
 pub fn to_affine(written: Expression) -> Affine? {
   Affine.from(expand(written)) catch Trouble(_) { none }
 }
+
+pub fn parse_affine(text: Str) -> Affine? { to_affine(parser.parse(text)) }
 
 // Returns none unless the expression has no letters, and comes to an integer.
 pub fn to_integer(written: Expression) -> Integer? {

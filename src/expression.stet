@@ -35,6 +35,11 @@ pub fn product_of(take factors: List<Expression>) -> Expression {
   }
 }
 
+// Leaves out a weight of 1.
+pub fn times(weight: Integer, factor: Expression) -> Expression {
+  if weight == Integer.from_int(1) { factor } else { :product([of_integer(weight), factor]) }
+}
+
 // Returns each name once, in order of appearance.
 pub fn Expression.names(self) -> List<Text> {
   var found = Set<Text>()

@@ -1,10 +1,10 @@
 // The part of a loop's proof that shows that its stop is a whole number of steps from its start.
 import ./affine { Affine }
+import ./expansion { parse_affine }
 import ./expression { Expression }
 import ./integers { integer }
 import ./nest { Loop }
 import ./notation
-import ./reach { read, times }
 import ./stride
 
 // The texts are those that get printed.
@@ -25,7 +25,7 @@ pub fn write(inner: Loop, outer: [Loop]) -> Landing? {
     if weight.is_zero() { continue }
     moved = notation.write_affine(outer[depth].moved())
     multiples.push((depth, "{moved}"))
-    addend = times(weight.abs(), moved)
+    addend = expression.times(weight.abs(), moved)
     addends.push(if weight.negative { :negative(addend) } else { addend })
   }
 
@@ -39,8 +39,8 @@ pub fn write(inner: Loop, outer: [Loop]) -> Landing? {
 // The stop itself is proved right, so this only has to read the texts back.
 pub fn holds(inner: Loop, outer: [Loop], written: Landing?) -> Bool {
   landing = written else return not inner.skips()
-  [landing.span, landing.addends].all(text => read(text) == inner.span(outer))
+  [landing.span, landing.addends].all(text => parse_affine(text) == inner.span(outer))
     and landing.multiples.all(
-      ((depth, text)) => outer.get(depth) is some(each) and read(text) == each.moved()
+      ((depth, text)) => outer.get(depth) is some(each) and parse_affine(text) == each.moved()
     )
 }

@@ -2,8 +2,7 @@ test "the loops are read, and every other letter is a size" {
   nest = read("c*(j - i) + b - b", ["i=1to n", " j = 2(i + t) - 1 to o "])
   expect nest.sizes == ['b', 'c', 'n', 'o', 't']
   expect nest.loops.map(each => each.index) == ['i', 'j']
-  expect nest.loops[1].travel(nest.loops[..1])
-    == expansion.to_affine(problem.parse("", "o - 2i - 2t + 2"))
+  expect nest.loops[1].travel(nest.loops[..1]) == expansion.parse_affine("o - 2i - 2t + 2")
 }
 
 test "a loop has an index, a start and an end" {
@@ -52,7 +51,7 @@ test "a loop stops at the last value that hasn't passed its end" {
     ("j = 2i to 1 by -4", "2"),
   ] {
     loops = read("1", ["i = 1 to 2n by 2", typed]).loops
-    expect loops[1].stop(loops[..1]) == expansion.to_affine(parser.parse(stop))
+    expect loops[1].stop(loops[..1]) == expansion.parse_affine(stop)
   }
 }
 

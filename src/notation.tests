@@ -51,7 +51,7 @@ test "what's written has the same value" (left: List<Piece>, right: List<Piece>,
 }
 
 fn rewritten_freely(text: Str, hints: [Str] = []) -> Text {
-  likely = hints.filter_map(hint => expansion.to_affine(parser.parse(hint)))
+  likely = hints.filter_map(hint => expansion.parse_affine(hint))
   "{write_multivariate(expansion.expand(parser.parse(text)), likely)}"
 }
 

@@ -3,12 +3,11 @@
 import big { Integer }
 import ./affine { Affine, Point }
 import ./bound { Bound }
-import ./expansion
+import ./expansion { parse_affine }
 import ./expression { Expression }
 import ./integers { integer }
 import ./nest { Loop, facts_inside, is_reached }
 import ./notation
-import ./parser
 import ./simplex
 
 // The texts are those that get printed.
@@ -25,7 +24,7 @@ pub fn write(inner: Loop, outer: [Loop], conditions: [Affine]) -> Reach {
   margins = facts.map(fact => notation.write_affine(fact))
   var addends = List<Expression>()
   for at, weight in bound.weights {
-    if not weight.is_zero() { addends.push(times(weight, margins[at])) }
+    if not weight.is_zero() { addends.push(expression.times(weight, margins[at])) }
   }
 
   if not bound.rest.is_zero() { addends.push(expression.of_integer(bound.rest)) }
@@ -48,10 +47,6 @@ fn plainest_bound(travel: Affine, unit: Integer, facts: [Affine], condition_coun
   simplex.lower_bound(travel, facts) else panic("the conditions were chosen to give a bound")
 }
 
-pub fn times(weight: Integer, margin: Expression) -> Expression {
-  if weight == integer(1) { margin } else { :product([expression.of_integer(weight), margin]) }
-}
-
 // Wherever the conditions are met and the loop is reached, it ends at most one step before its
 // start.
 pub spec fn never_ends_too_early(inner: Loop, outer: [Loop], conditions: [Affine]) -> Bool {
@@ -67,10 +62,8 @@ pub fn holds(inner: Loop, outer: [Loop], conditions: [Affine], reach: Reach) -> 
   (travel, facts) = (inner.travel(outer), facts_inside(outer, conditions))
   reach.bound.shows(travel, facts, inner.step.abs())
     and reach.margins.size == facts.size
-    and reach.margins.filter_map(read) == facts
+    and reach.margins.filter_map(text => parse_affine(text)) == facts
     and [reach.scaled_travel, reach.addends].all(
-      text => read(text) == travel.scale(reach.bound.scale)
+      text => parse_affine(text) == travel.scale(reach.bound.scale)
     )
 }
-
-pub fn read(text: Text) -> Affine? { expansion.to_affine(parser.parse(text)) }

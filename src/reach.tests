@@ -2,7 +2,7 @@ import ./nest { Nest }
 
 fn triangle() -> Nest { nest.read("1", ["k = 1 to n", "i = k to m"]) }
 
-fn conditions(texts: [Text]) -> List<Affine> { texts.filter_map(read) }
+fn conditions(texts: [Text]) -> List<Affine> { texts.filter_map(text => parse_affine(text)) }
 
 fn passes(reach: Reach, margins: [Text] = ["n", "m - n + 1"]) -> Bool {
   holds(triangle().loops[1], triangle().loops[..1], conditions(margins), reach)

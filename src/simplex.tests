@@ -1,10 +1,7 @@
 import random
 import ./expansion
-import ./parser
 
-fn affine(text: Str) -> Affine {
-  expansion.to_affine(parser.parse(text)) else panic("not affine")
-}
+fn affine(text: Str) -> Affine { expansion.parse_affine(text) else panic("not affine") }
 
 fn facts_of(texts: [Str]) -> List<Affine> { texts.map(affine) }
 

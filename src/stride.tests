@@ -1,8 +1,7 @@
 import ./expansion
-import ./parser
 
 fn remainder(text: Str, divisor: Int, typed: [Text]) -> Int? {
-  value = try expansion.to_affine(parser.parse(text))
+  value = try expansion.parse_affine(text)
   (try divide(value, integer(divisor), nest.read("1", typed).loops)).remainder.to_int()
 }
 
@@ -25,7 +24,7 @@ test "a step fixes the remainders of its index" {
 test "rounding down uses the outer steps" {
   loops = nest.read("1", ["i = 0 to 6n by 6", "j = i + 1 to i + 4n by 4"]).loops
   for (text, less) in [("i - 1", 5), ("j", 1), ("j - i + 2", 3), ("i + n", 0), ("7", 0)] {
-    value = expansion.to_affine(parser.parse(text)) else panic("it's like a limit")
+    value = expansion.parse_affine(text) else panic("it's like a limit")
     expect round_down(value, loops) == value.add_int(-less)
   }
 }
