@@ -28,7 +28,7 @@ pub fn text(refusal: Refusal) -> Text {
   }
 }
 
-pub fn about_point(refusal: evaluation.Refusal) -> Text {
+pub fn about_sizes(refusal: evaluation.Refusal) -> Text {
   match refusal {
     :malformed(item) =>
       "--at has to give each size an integer, as in 'n = 10, m = 4', but it has '{item}'"

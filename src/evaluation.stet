@@ -8,7 +8,7 @@ import ./parser
 import ./rational { Rational }
 
 // Only `read` makes one, so it has an integer for each size.
-pub type Point { values: Map<Letter, Integer> }
+pub type SizeValues { values: Map<Letter, Integer> }
 
 pub type Refusal =
   | malformed(Text)
@@ -18,7 +18,7 @@ pub type Refusal =
   | outside(Condition)
 
 // Each text is like `n = 10, m = 4`. Returns none if there are no texts.
-pub fn read(texts: [Text], sizes: [Letter]) -> Point? {
+pub fn read(texts: [Text], sizes: [Letter]) -> SizeValues? {
   if texts.is_empty() { return none }
   var values = Map<Letter, Integer>()
   for text in texts.filter(text => not text.is_blank()) {
@@ -31,7 +31,7 @@ pub fn read(texts: [Text], sizes: [Letter]) -> Point? {
   }
 
   if sizes.first_where(size => not values.has(size)) is some(size) { fail Refusal.missing(size) }
-  Point { values }
+  SizeValues { values }
 }
 
 fn read_item(item: Str) -> (Letter, Integer)? {
@@ -41,7 +41,7 @@ fn read_item(item: Str) -> (Letter, Integer)? {
 }
 
 // The formula and the conditions have passed their check.
-pub fn Point.value(self, formula: Str, conditions: [Condition]) -> Rational {
+pub fn SizeValues.value(self, formula: Str, conditions: [Condition]) -> Rational {
   // No value is given outside the conditions.
   claim if succeeds {
     every condition in conditions { @meets(condition) }
@@ -54,11 +54,11 @@ pub fn Point.value(self, formula: Str, conditions: [Condition]) -> Rational {
   @work_out(formula)
 }
 
-fn Point.meets(self, condition: Condition) -> Bool {
+fn SizeValues.meets(self, condition: Condition) -> Bool {
   not @work_out(condition.greater).is_less(@work_out(condition.lesser))
 }
 
-fn Point.work_out(self, text: Str) -> Rational {
+fn SizeValues.work_out(self, text: Str) -> Rational {
   var written = parser.parse(text) catch _ { panic("the check read this text") }
   for size, number in @values {
     written = written.with_value("{size}", expression.of_integer(number))

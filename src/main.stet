@@ -81,10 +81,10 @@ fn answer(options: Options) -> Exit {
 }
 
 fn answer_range(sum: Problem, at: [Text]) -> Exit {
-  point = evaluation.read(at, sum.sizes())
+  given = evaluation.read(at, sum.sizes())
   match summation.solve(sum) {
     :formula(found) => {
-      if point is some(sizes) {
+      if given is some(sizes) {
         return print_value(report.value(sum, found, sizes), report.caption(sum))
       }
 
@@ -99,9 +99,9 @@ fn answer_range(sum: Problem, at: [Text]) -> Exit {
 }
 
 fn answer_nest(sum: Nest, at: [Text]) -> Exit {
-  point = evaluation.read(at, sum.sizes)
+  given = evaluation.read(at, sum.sizes)
   found = summation.solve_nest(sum)
-  if point is some(sizes) {
+  if given is some(sizes) {
     return print_value(nest_report.value(sum, found, sizes), nest_report.caption(sum))
   }
 
@@ -137,7 +137,7 @@ fn main() -> u8 {
         complaint.about_term(trouble),
       )
       coverage.TooNarrow(found) => complain(:refused, complaint.too_narrow(found))
-      evaluation.Refusal(refusal) => complain(:refused, complaint.about_point(refusal))
+      evaluation.Refusal(refusal) => complain(:refused, complaint.about_sizes(refusal))
       integers.TooLarge(_) => complain(:refused, complaint.too_large)
     }
   }

@@ -1,7 +1,7 @@
 // Words the answer for nested loops. The algebra in it has all been written out and checked
 // already.
 import ./affine { Affine }
-import ./evaluation { Point }
+import ./evaluation { SizeValues }
 import ./integers { integer }
 import ./letters
 import ./nest { Loop, Nest }
@@ -30,22 +30,22 @@ pub fn formula(nest: Nest, found: NestProof) -> Text {
     """
 }
 
-pub fn value(nest: Nest, found: NestProof, point: Point) -> Text {
+pub fn value(nest: Nest, found: NestProof, sizes: SizeValues) -> Text {
   proved require nest_proof.holds(nest, found) returns true
 
-  "{point.value(found.formula, found.conditions)}"
+  "{sizes.value(found.formula, found.conditions)}"
 }
 
 // The line that goes with a value, which can't show how the sum was read.
 pub fn caption(nest: Nest) -> Text { "The {sum_title(nest)}.\n" }
 
 fn sum_title(nest: Nest) -> Text {
-  "sum of {nest.written} for {nest.loops.map(title).join(", for ")}"
+  "sum of {nest.written} for {nest.loops.map(loop_title).join(", for ")}"
 }
 
 fn show(limit: Affine) -> Text { "{notation.write_affine(limit)}" }
 
-fn title(each: Loop) -> Text {
+fn loop_title(each: Loop) -> Text {
   step = if each.step == integer(1) { "" } else { " by {each.step}" }
   "{each.index} = {show(each.first)} to {show(each.last)}{step}"
 }
@@ -80,7 +80,7 @@ fn induction(nest: Nest, found: NestProof, depth: Size) -> Text {
   }
 
   """
-    Loop {title(each)}
+    Loop {loop_title(each)}
       {pass}
         term({j}) = {proof.term}
       Proof by induction that S({j}) is the {sum_to} {j}, for {onward(each, before)}, where
@@ -103,7 +103,7 @@ fn landing(nest: Nest, found: NestProof, depth: Size) -> Text {
   text.add("\n  Whenever this loop is reached,")
   for (at, moved) in proof.multiples {
     text.add(
-      "\n    {moved} is a multiple of {outer[at].step.abs()} inside the loop {title(outer[at])}"
+      "\n    {moved} is a multiple of {outer[at].step.abs()} inside the loop {loop_title(outer[at])}"
     )
   }
 
@@ -130,7 +130,7 @@ fn range(nest: Nest, found: NestProof, depth: Size) -> Text {
   bound = reach.bound
   var sources = found.conditions.map(condition => "by the condition {condition}")
   for at, outer in nest.loops[..depth] {
-    sources.append(outer.margins(nest.loops[..at]).map(_ => "inside the loop {title(outer)}"))
+    sources.append(outer.margins(nest.loops[..at]).map(_ => "inside the loop {loop_title(outer)}"))
   }
 
   var text = "  Range. Whenever this loop is reached,"

@@ -1,6 +1,6 @@
 // Words each answer for the user. The algebra in it has all been written out and checked already.
 import ./condition { Condition }
-import ./evaluation { Point }
+import ./evaluation { SizeValues }
 import ./problem { Problem }
 import ./proof { Proof }
 import ./verdict { Kind, Verdict }
@@ -13,7 +13,7 @@ pub fn formula(problem: Problem, found: Proof) -> Text {
 
   (k, n) = (problem.range.index, problem.range.length)
   """
-    The {title(problem)} is
+    The {sum_title(problem)} is
 
       {found.formula}
 
@@ -30,17 +30,19 @@ pub fn formula(problem: Problem, found: Proof) -> Text {
     """
 }
 
-pub fn value(problem: Problem, found: Proof, point: Point) -> Text {
+pub fn value(problem: Problem, found: Proof, sizes: SizeValues) -> Text {
   proved require proof.holds(problem, found) returns true
 
   least = problem.range.formula_scope().start
-  "{point.value(found.formula, [Condition { greater: problem.range.length, lesser: "{least}" }])}"
+  "{sizes.value(found.formula, [Condition { greater: problem.range.length, lesser: "{least}" }])}"
 }
 
 // The line that goes with a value, which can't show how the sum was read.
-pub fn caption(problem: Problem) -> Text { "The {title(problem)}.{constant_term_note(problem)}\n" }
+pub fn caption(problem: Problem) -> Text {
+  "The {sum_title(problem)}.{constant_term_note(problem)}\n"
+}
 
-fn title(problem: Problem) -> Text {
+fn sum_title(problem: Problem) -> Text {
   range = problem.range
   "sum of {problem.written} for {range.index} = {range.start} to {range.end()}"
 }
@@ -130,7 +132,7 @@ fn ruled_out(problem: Problem, kind: Kind) -> Text {
   (k, n) = (problem.range.index, problem.range.length)
   if kind is :telescoping {
     return """
-      The {title(problem)} has no telescoping hypergeometric formula.
+      The {sum_title(problem)} has no telescoping hypergeometric formula.
 
       Ruled out: any formula for the sum up to {k} that holds for all large {k} and {n}, and that adds a
         fixed number of pieces, each a product or quotient of polynomials, powers such as 2^{k} and
@@ -141,7 +143,7 @@ fn ruled_out(problem: Problem, kind: Kind) -> Text {
   }
 
   """
-    The {title(problem)} has no hypergeometric formula.
+    The {sum_title(problem)} has no hypergeometric formula.
 
     Ruled out: any formula that holds for all large {n}, and that adds a fixed number of pieces, each
       a product or quotient of polynomials, powers such as 2^{n} and factorials such as (2*{n} + 1)!.
