@@ -3,25 +3,31 @@ import ./coverage { TooNarrow }
 import ./evaluation
 import ./expansion { Trouble }
 import ./expression { Expression }
+import ./input
 import ./integers { integer }
 import ./letters
 import ./nest
-import ./problem { Range, Refusal }
+import ./problem { Range }
 import ./simplify { Cause, Undefined, Unsupported }
 
 pub const too_large = "an exponent, a factorial or a gap between factors is too large to compute"
 
-pub fn text(refusal: Refusal) -> Text {
+pub fn about_input(refusal: input.Refusal) -> Text {
   match refusal {
     :unreadable(what, typed, error) => """
       can't read {what}: {error.message}
         {typed.lines().get(error.line - 1) else ""}
         {" ".repeat(error.column - 1)}^
       """
-    :bad_start => "--from has to be an integer"
-    :bad_end => "--to has to be like n, n - 1 or 2*n + 1: a positive whole multiple of one variable, plus an integer"
     :function(name) =>
       "can't handle {name}(...). There are no functions, and a product needs *, as in {name}*(...)"
+  }
+}
+
+pub fn about_range(refusal: problem.Refusal) -> Text {
+  match refusal {
+    :bad_start => "--from has to be an integer"
+    :bad_end => "--to has to be like n, n - 1 or 2*n + 1: a positive whole multiple of one variable, plus an integer"
     :two_indexes(one, another) => "the term uses both {one} and {another}, but it may only use one index and the variable in --to"
     :unsupported(found, range) => unsupported(found, range)
     :undefined(found, range) => undefined(found, range)

@@ -6,6 +6,7 @@ import ./complaint
 import ./coverage
 import ./evaluation
 import ./expansion
+import ./input
 import ./integers
 import ./nest { Nest }
 import ./nest_report
@@ -127,9 +128,10 @@ fn main() -> u8 {
   options = cli.read<Options>("closed-form") catch e { return cli.report(e) }
   exit = answer(options) catch e {
     match e {
+      input.Refusal(refusal) => complain(:refused, complaint.about_input(refusal))
       problem.Refusal(refusal) => complain(
         if refusal is :undefined(_, _) { :undefined } else { :refused },
-        complaint.text(refusal),
+        complaint.about_range(refusal),
       )
       nest.Refusal(refusal) => complain(:refused, complaint.about_loops(refusal))
       expansion.Trouble(trouble) => complain(

@@ -3,6 +3,7 @@ import big { Integer }
 import ./affine { Affine, Point }
 import ./expansion
 import ./expression { Expression }
+import ./input
 import ./integers { integer }
 import ./letters { Letter }
 import ./multiples { is_multiple }
@@ -170,7 +171,7 @@ pub fn read_as_range(term_text: Str, loop_texts: [Text]) -> Problem? {
 }
 
 pub fn read(term_text: Str, loop_texts: [Text]) -> Nest {
-  written = problem.parse("the term", term_text)
+  written = input.parse("the term", term_text)
   headers = loop_texts.map(text => read_header(text))
   indexes = headers.map(header => header.index)
   for depth, index in indexes {
@@ -196,7 +197,7 @@ pub fn read(term_text: Str, loop_texts: [Text]) -> Nest {
   }
 
   limits = Expression.sum(headers.flat_map(header => [header.first, header.last]))
-  problem.refuse_functions(term_text, written, limits.names() + indexes.map(index => "{index}"))
+  input.refuse_functions(term_text, written, limits.names() + indexes.map(index => "{index}"))
   everything = Expression.sum([written, limits])
   sizes = letters.named_in(everything).filter(letter => not indexes.has(letter)).sorted()
   Nest { written, term: expansion.expand(written), loops, sizes }
@@ -213,8 +214,8 @@ fn read_header(text: Str) -> Header {
   (last, step) = cut_at_word(rest, "by") else (rest, "1")
   Header {
     index,
-    first: problem.parse("the start of the loop over {index}", first.trim()),
-    last: problem.parse("the end of the loop over {index}", last.trim()),
+    first: input.parse("the start of the loop over {index}", first.trim()),
+    last: input.parse("the end of the loop over {index}", last.trim()),
     step: read_step(step) else fail Refusal.bad_step(typed),
     typed,
   }

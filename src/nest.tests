@@ -21,7 +21,7 @@ test "a limit that can't be parsed is refused" {
       "i = 1 by 2 to n",
       "i = 1 to n to m",
     ),
-  ]) fails problem.Refusal.unreadable(_, _, _)
+  ]) fails input.Refusal.unreadable(_, _, _)
 }
 
 test "a loop may end with a step" {

@@ -1,12 +1,11 @@
 // The sum that the user asked about.
 import big { Integer }
-import scan
 import ./expression { Expression }
 import ./hypergeometric { Combination, Weight }
+import ./input
 import ./integers { Count, integer }
 import ./letters { Letter }
 import ./notation
-import ./parser
 import ./polynomial { Polynomial }
 import ./simplify { Linear, Scope }
 
@@ -57,34 +56,22 @@ pub fn Problem.depends_on_length(self) -> Bool {
 }
 
 pub type Refusal =
-  | unreadable(what: Text, text: Text, error: scan.ParseError)
   | bad_start
   | bad_end
-  | function(Text)
   | two_indexes(Text, Text)
   | unsupported(simplify.Unsupported, Range)
   | undefined(simplify.Undefined, Range)
 
 pub fn read(term_text: Str, start_text: Str, end_text: Str) -> Problem {
-  written = parse("the term", term_text)
-  (start, end) = (parse("--from", start_text), parse("--to", end_text))
-  refuse_functions(term_text, written, end.names())
+  written = input.parse("the term", term_text)
+  (start, end) = (input.parse("--from", start_text), input.parse("--to", end_text))
+  input.refuse_functions(term_text, written, end.names())
   examine(written, read_range(written, start, end))
-}
-
-// T(i - 1) is parsed as a product, so something else has to show that T is a variable. `known` are
-// those that the range uses.
-pub fn refuse_functions(term_text: Str, written: Expression, known: [Text]) {
-  for name in written.names() {
-    if not known.has(name) and not parser.has_plain_use(term_text, name) {
-      fail Refusal.function(name)
-    }
-  }
 }
 
 // Returns none if `read` would refuse the range, or would pick another index.
 pub fn read_with_index(term_text: Str, index: Str, start: Expression, end: Expression) -> Problem? {
-  written = parse("the term", term_text)
+  written = input.parse("the term", term_text)
   range = read_range(written, start, end) catch _ { return none }
   if range.index == index { examine(written, range) } else { none }
 }
@@ -99,10 +86,6 @@ fn examine(written: Expression, range: Range) -> Problem {
   }
 
   Problem { written, term, range }
-}
-
-pub fn parse(what: Str, text: Str) -> Expression {
-  parser.parse(text) catch error { fail Refusal.unreadable(what, text, error) }
 }
 
 // The length is the variable in the upper limit, and the index is the term's other variable.

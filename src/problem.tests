@@ -19,7 +19,7 @@ test "a range that isn't understood is refused" {
     each("100", "n/2", "n^2", "9 - n", "n + m", "n - n", "n^2/n"),
   ) fails Refusal.bad_end
   expect read("k*x^k", "1", "n") fails Refusal.two_indexes("k", "x")
-  expect read("k", "1", "n +") fails Refusal.unreadable("--to", _, _)
+  expect read("k", "1", "n +") fails input.Refusal.unreadable("--to", _, _)
 }
 
 test "the term is only examined inside the range" {
