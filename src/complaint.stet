@@ -7,7 +7,8 @@ import ./input
 import ./integers { integer }
 import ./letters
 import ./nest
-import ./problem { Range }
+import ./problem
+import ./range { Range }
 import ./simplify { Cause, Undefined, Unsupported }
 
 pub const too_large = "an exponent, a factorial or a gap between factors is too large to compute"

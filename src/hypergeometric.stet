@@ -8,6 +8,9 @@ import ./integers { Count, integer }
 import ./polynomial { Polynomial }
 import ./rational { Rational }
 
+// `index` takes every integer from `start` on. `fixed` may be any integer.
+pub data Scope { index: Text, start: Integer, fixed: Text? = none }
+
 // ((slope*k + offset)!)^power. The slope is only negative in the search for an undefined point.
 pub data Factorial { slope: Count, offset: Integer, power: Count } where slope != 0 and power != 0
 

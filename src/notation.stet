@@ -7,14 +7,13 @@ import ./common_factor
 import ./expression { Expression }
 import ./factoring
 import ./fraction { Fraction }
-import ./hypergeometric { Combination, Term }
+import ./hypergeometric { Combination, Scope, Term }
 import ./integers { integer }
 import ./letters { Letter }
 import ./multivariate { Monomial, Multivariate }
 import ./polynomial { Polynomial }
 import ./rational { Rational }
 import ./roots
-import ./simplify { Scope }
 
 // The result is defined everywhere in the scope.
 pub fn write(value: Combination, scope: Scope) -> Expression {

@@ -3,6 +3,7 @@ import ./expansion
 import ./loops
 import ./model { Piece, Small }
 import ./parser
+import ./simplify
 
 fn scope_from(start: Int) -> Scope { Scope { index: "k", start: integer(start), fixed: "n" } }
 

@@ -1,13 +1,13 @@
 // A formula with its proof by induction, and the check that it has to pass before it's shown.
 import scan { ParseError }
 import ./expression { Expression }
-import ./hypergeometric { Combination }
+import ./hypergeometric { Combination, Scope }
 import ./integers { integer }
 import ./notation
 import ./parser
 import ./problem { Problem }
 import ./ratio { Ratio }
-import ./simplify { Scope, Undefined, Unsupported }
+import ./simplify { Undefined, Unsupported }
 
 // These are the very texts that get printed, so the check also covers how they were written out.
 pub data Proof {

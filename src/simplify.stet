@@ -3,14 +3,11 @@
 import big { Integer }
 import ./expression { Expression }
 import ./fraction { Fraction }
-import ./hypergeometric { Combination, Factorial, Term, Weight }
+import ./hypergeometric { Combination, Factorial, Scope, Term, Weight }
 import ./integers { integer }
 import ./polynomial { Polynomial }
 import ./rational { Rational }
 import ./roots
-
-// `index` takes every integer from `start` on. `fixed` may be any integer.
-pub data Scope { index: Text, start: Integer, fixed: Text? = none }
 
 pub type Cause = zero_divisor | negative_factorial
 
