@@ -1,7 +1,6 @@
 // Words the reasons that a sum gets neither a formula nor a verdict.
 import ./coverage { TooNarrow }
 import ./evaluation
-import ./expansion { Trouble }
 import ./expression { Expression }
 import ./input
 import ./integers { integer }
@@ -9,9 +8,13 @@ import ./letters
 import ./nest
 import ./problem
 import ./range { Range }
-import ./simplify { Cause, Undefined, Unsupported }
+import ./trouble { Undefined, Unsupported }
 
 pub const too_large = "an exponent, a factorial or a gap between factors is too large to compute"
+
+const limit_shape = "an integer plus integer multiples of letters, such as 2*n - i + 1"
+const base_rule = "If an exponent has a variable, its base has to be a number other than 0"
+const no_verdict = "This says nothing about whether the sum has a formula."
 
 pub fn about_input(refusal: input.Refusal) -> Text {
   match refusal {
@@ -30,8 +33,6 @@ pub fn about_range(refusal: problem.Refusal) -> Text {
     :bad_start => "--from has to be an integer"
     :bad_end => "--to has to be like n, n - 1 or 2*n + 1: a positive whole multiple of one variable, plus an integer"
     :two_indexes(one, another) => "the term uses both {one} and {another}, but it may only use one index and the variable in --to"
-    :unsupported(found, range) => unsupported(found, range)
-    :undefined(found, range) => undefined(found, range)
   }
 }
 
@@ -75,8 +76,6 @@ fn uneven(typed: Str, is_certain: Bool) -> Text {
     """
 }
 
-const limit_shape = "an integer plus integer multiples of letters, such as 2*n - i + 1"
-
 pub fn too_narrow(found: TooNarrow) -> Text {
   room = if found.step == integer(1) { "one below" } else { "one step before" }
   reason = if found.is_certain {
@@ -91,31 +90,30 @@ pub fn too_narrow(found: TooNarrow) -> Text {
     """
 }
 
-pub fn about_term(trouble: Trouble) -> Text {
-  rule = match trouble {
-    :undefined(part, cause) =>
-      return "the term is undefined, since {undefined_by(part, cause)}. No formula is given."
-    :unsupported(part, :divisor) => "dividing by {part}. In these loops, a divisor has to be a product of numbers and powers such as 2^j"
-    :unsupported(part, :exponent) => "the exponent {part}. It has to be {limit_shape}"
-    :unsupported(part, :base) => "{part}. {base_rule}"
-    :unsupported(part, :factorial) => "the factorial of {part}, in {Expression.factorial(part)}. In these loops, a factorial has to be of an integer, with no letters"
-  }
+pub fn about_term(term: input.BadTerm) -> Text {
+  match term.trouble {
+    :undefined(found) => undefined(found, term.range)
+    :unsupported(found) => {
+      rule = if term.range is some(range) {
+        rule_in_range(found, range)
+      } else {
+        rule_in_loops(found)
+      }
 
-  "can't handle {rule}.\n{no_verdict}"
-}
-
-const base_rule = "If an exponent has a variable, its base has to be a number other than 0"
-const no_verdict = "This says nothing about whether the sum has a formula."
-
-fn undefined_by(part: Expression, cause: Cause) -> Text {
-  match cause {
-    :zero_divisor => "it divides by {part}, which is 0"
-    :negative_factorial => "it takes the factorial of {part}, which is negative"
+      "can't handle {rule}.\n{no_verdict}"
+    }
   }
 }
 
-fn undefined(found: Undefined, range: Range) -> Text {
-  cause = undefined_by(found.part, found.cause)
+fn undefined(found: Undefined, range: Range?) -> Text {
+  cause = match found.cause {
+    :zero_divisor => "it divides by {found.part}, which is 0"
+    :negative_factorial => "it takes the factorial of {found.part}, which is negative"
+  }
+
+  (some(at), some(sum)) =
+    (found.at, range) else return "the term is undefined, since {cause}. No formula is given."
+
   warning = if found.may_be_late {
     "\nThe term may be undefined earlier too, because of a part that can't be handled."
   } else {
@@ -123,14 +121,14 @@ fn undefined(found: Undefined, range: Range) -> Text {
   }
 
   """
-    the term is undefined at {range.index} = {found.at}, where {cause}.
-    So the sum has no value for any {range.length} >= {range.length_reaching(found.at)}, and no formula is given.{warning}
+    the term is undefined at {sum.index} = {at}, where {cause}.
+    So the sum has no value for any {sum.length} >= {sum.length_reaching(at)}, and no formula is given.{warning}
     """
 }
 
-fn unsupported(found: Unsupported, range: Range) -> Text {
+fn rule_in_range(found: Unsupported, range: Range) -> Text {
   (k, n, part) = (range.index, range.length, found.part)
-  rule = match found.reason {
+  match found.rule {
     :name => "the variable {part}, which is neither {k} nor {n}"
     :divisor => "dividing by {part}. A divisor has to simplify to one product of polynomials in {k}, powers and factorials"
     :fixed_divisor => "dividing by {part}, as {n} is the limit and {k} is the index. Divide the whole sum by it instead"
@@ -138,6 +136,15 @@ fn unsupported(found: Unsupported, range: Range) -> Text {
     :base => "{part}. {base_rule}"
     :factorial => "the factorial of {part}. It has to be a*{k} + b, for integers a and b"
   }
+}
 
-  "can't handle {rule}.\n{no_verdict}"
+fn rule_in_loops(found: Unsupported) -> Text {
+  part = found.part
+  match found.rule {
+    :name => panic("in loops, every letter is an index or a size")
+    :divisor | :fixed_divisor => "dividing by {part}. In these loops, a divisor has to be a product of numbers and powers such as 2^j"
+    :exponent => "the exponent {part}. It has to be {limit_shape}"
+    :base => "{part}. {base_rule}"
+    :factorial => "the factorial of {part}, in {Expression.factorial(part)}. In these loops, a factorial has to be of an integer, with no letters"
+  }
 }

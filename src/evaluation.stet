@@ -6,6 +6,7 @@ import ./expression
 import ./letters { Letter }
 import ./parser
 import ./rational { Rational }
+import ./trouble { Trouble }
 
 // Only `read` makes one, so it has an integer for each size.
 pub type SizeValues { values: Map<Letter, Integer> }
@@ -64,9 +65,7 @@ fn SizeValues.work_out(self, text: Str) -> Rational {
     written = written.with_value("{size}", expression.of_integer(number))
   }
 
-  value = expansion.expand(written) catch expansion.Trouble(_) {
-    panic("the check found this to be defined")
-  }
+  value = expansion.expand(written) catch Trouble(_) { panic("the check found this to be defined") }
 
   value.to_constant() else panic("each size has a value")
 }

@@ -8,12 +8,7 @@ import ./letters
 import ./multivariate { Multivariate }
 import ./parser
 import ./rational { Rational }
-import ./simplify { Cause }
-
-pub type Rule = divisor | exponent | base | factorial
-
-// An undefined part has no letters, so it's undefined at every point.
-pub type Trouble = unsupported(Expression, Rule) | undefined(Expression, Cause)
+import ./trouble { Trouble }
 
 pub fn expand(written: Expression) -> Multivariate {
   match written {
@@ -52,11 +47,11 @@ fn has_letters(written: Expression) -> Bool { not written.names().is_empty() }
 
 fn invert(divisor: Multivariate, written: Expression) -> Multivariate {
   if not has_letters(written) {
-    return divisor.reciprocal() else fail Trouble.undefined(written, :zero_divisor)
+    return divisor.reciprocal() else fail trouble.undefined_everywhere(written, :zero_divisor)
   }
 
-  if not is_product_of_powers(written) { fail Trouble.unsupported(written, :divisor) }
-  divisor.reciprocal() else fail Trouble.unsupported(written, :divisor)
+  if not is_product_of_powers(written) { fail trouble.unsupported(written, :divisor) }
+  divisor.reciprocal() else fail trouble.unsupported(written, :divisor)
 }
 
 // Says whether it only multiplies and divides numbers, and powers of them.
@@ -70,19 +65,22 @@ fn is_product_of_powers(written: Expression) -> Bool {
 
 fn power(base: Expression, exponent: Expression) -> Multivariate {
   value = expand(base)
-  times = Affine.from(expand(exponent)) else fail Trouble.unsupported(exponent, :exponent)
+  times = Affine.from(expand(exponent)) else fail trouble.unsupported(exponent, :exponent)
   if not has_letters(base) and value.to_constant() is some(number) and not number.is_zero() {
     return times.raise(number)
   }
 
-  if has_letters(exponent) { fail Trouble.unsupported(:power(base, exponent), :base) }
+  if has_letters(exponent) { fail trouble.unsupported(:power(base, exponent), :base) }
   raised = if times.offset.negative { invert(value, base) } else { value }
   raised.pow(integers.to_count(times.offset.abs()))
 }
 
 fn factorial(argument: Expression) -> Multivariate {
-  if has_letters(argument) { fail Trouble.unsupported(argument, :factorial) }
-  whole = Affine.from(expand(argument)) else fail Trouble.unsupported(argument, :factorial)
-  if whole.offset.negative { fail Trouble.undefined(argument, :negative_factorial) }
+  if has_letters(argument) { fail trouble.unsupported(argument, :factorial) }
+  whole = Affine.from(expand(argument)) else fail trouble.unsupported(argument, :factorial)
+  if whole.offset.negative {
+    fail trouble.undefined_everywhere(argument, :negative_factorial)
+  }
+
   Multivariate.constant(Rational.whole(integers.factorial(whole.offset)))
 }

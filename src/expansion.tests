@@ -7,8 +7,8 @@ fn read(text: Str) -> Multivariate { expand(parser.parse(text)) }
 fn trouble_with(text: Str) -> Text {
   _ = read(text) catch Trouble(found) {
     return match found {
-      :unsupported(part, rule) => "{rule.name}: {part}"
-      :undefined(part, cause) => "{cause.name}: {part}"
+      :unsupported(trouble.Unsupported { part, rule }) => "{rule.name}: {part}"
+      :undefined(trouble.Undefined { part, cause, .. }) => "{cause.name}: {part}"
     }
   }
 

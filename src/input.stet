@@ -2,8 +2,13 @@
 import scan
 import ./expression { Expression }
 import ./parser
+import ./range { Range }
+import ./trouble { Trouble }
 
 pub type Refusal = unreadable(what: Text, text: Text, error: scan.ParseError) | function(Text)
+
+// The user's own term has trouble. There's no range if the sum follows the rules for loops.
+pub data BadTerm { trouble: Trouble, range: Range? }
 
 pub fn parse(what: Str, text: Str) -> Expression {
   parser.parse(text) catch error { fail Refusal.unreadable(what, text, error) }

@@ -5,7 +5,6 @@ import unix { Stderr }
 import ./complaint
 import ./coverage
 import ./evaluation
-import ./expansion
 import ./input
 import ./integers
 import ./nest { Nest }
@@ -129,15 +128,12 @@ fn main() -> u8 {
   exit = answer(options) catch e {
     match e {
       input.Refusal(refusal) => complain(:refused, complaint.about_input(refusal))
-      problem.Refusal(refusal) => complain(
-        if refusal is :undefined(_, _) { :undefined } else { :refused },
-        complaint.about_range(refusal),
+      input.BadTerm(found) => complain(
+        if found.trouble is :undefined(_) { :undefined } else { :refused },
+        complaint.about_term(found),
       )
+      problem.Refusal(refusal) => complain(:refused, complaint.about_range(refusal))
       nest.Refusal(refusal) => complain(:refused, complaint.about_loops(refusal))
-      expansion.Trouble(trouble) => complain(
-        if trouble is :undefined(_, _) { :undefined } else { :refused },
-        complaint.about_term(trouble),
-      )
       coverage.TooNarrow(found) => complain(:refused, complaint.too_narrow(found))
       evaluation.Refusal(refusal) => complain(:refused, complaint.about_sizes(refusal))
       integers.TooLarge(_) => complain(:refused, complaint.too_large)

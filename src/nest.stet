@@ -11,6 +11,7 @@ import ./multivariate { Multivariate }
 import ./parser
 import ./problem { Problem }
 import ./stride
+import ./trouble { Trouble }
 
 // The index starts at `first`, and moves by `step` for as long as it hasn't passed `last`. The
 // limits use only sizes and outer indexes.
@@ -200,7 +201,11 @@ pub fn read(term_text: Str, loop_texts: [Text]) -> Nest {
   input.refuse_functions(term_text, written, limits.names() + indexes.map(index => "{index}"))
   everything = Expression.sum([written, limits])
   sizes = letters.named_in(everything).filter(letter => not indexes.has(letter)).sorted()
-  Nest { written, term: expansion.expand(written), loops, sizes }
+  term = expansion.expand(written) catch Trouble(trouble) {
+    fail input.BadTerm { trouble, range: none }
+  }
+
+  Nest { written, term, loops, sizes }
 }
 
 // A loop whose limits haven't been examined.

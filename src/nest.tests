@@ -76,7 +76,7 @@ test "one loop is a range if --from and --to could give it, with that index" {
   expect read_as_range("k*k!", ["k = 1 to n"]) == problem.read("k*k!", "1", "n")
   expect read_as_range("n - i", ["i = 0 to 2n - 1"]) == problem.read("n - i", "0", "2n - 1")
   expect read_as_range("1", ["k = 1 to n"]) == problem.read("1", "1", "n")
-  expect read_as_range("1/k", ["k = 0 to n"]) fails problem.Refusal.undefined(_, _)
+  expect read_as_range("1/k", ["k = 0 to n"]) fails input.BadTerm { trouble: :undefined(_), .. }
   for (term, only) in [
     ("1", "i = 1 to n"),
     ("k", "i = 1 to n"),

@@ -3,7 +3,7 @@
 import scan { ParseError }
 import ./affine { Affine }
 import ./condition { Condition }
-import ./expansion { Trouble, expand }
+import ./expansion { expand }
 import ./expression { Expression }
 import ./landing { Landing }
 import ./multivariate { Multivariate }
@@ -12,6 +12,7 @@ import ./notation
 import ./parser
 import ./reach { Reach }
 import ./telescoping
+import ./trouble { Trouble }
 
 // These are the very texts that get printed. The proofs are in the loops' order, outermost first.
 pub data NestProof { formula: Text, conditions: List<Condition>, loops: List<LoopProof> }

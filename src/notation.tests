@@ -4,6 +4,7 @@ import ./loops
 import ./model { Piece, Small }
 import ./parser
 import ./simplify
+import ./trouble { Trouble }
 
 fn scope_from(start: Int) -> Scope { Scope { index: "k", start: integer(start), fixed: "n" } }
 
@@ -43,7 +44,7 @@ test "a difference is left as a subtraction of polynomials" {
 
 test "what's written has the same value" (left: List<Piece>, right: List<Piece>, start: Small) {
   text = "{model.product_text(left)} - n*2^n*{model.product_text(right)}"
-  value = value_of(text, start) catch simplify.Undefined(_) { return }
+  value = value_of(text, start) catch Trouble.undefined(_) { return }
   written = parser.parse("{write(value, scope_from(start))}")
   for k in start..start + 5 {
     expected = model.value(parser.parse(text), k, 3) else panic("the term is defined")

@@ -6,6 +6,7 @@ import ./integers { integer }
 import ./letters { Letter }
 import ./range { Range }
 import ./simplify { Linear }
+import ./trouble { Trouble }
 
 // Only `read` makes one, so the term is defined all through the range.
 pub type Problem {
@@ -20,12 +21,7 @@ pub fn Problem.depends_on_length(self) -> Bool {
   @term.terms.any(part => part.weight != Weight.one())
 }
 
-pub type Refusal =
-  | bad_start
-  | bad_end
-  | two_indexes(Text, Text)
-  | unsupported(simplify.Unsupported, Range)
-  | undefined(simplify.Undefined, Range)
+pub type Refusal = bad_start | bad_end | two_indexes(Text, Text)
 
 pub fn read(term_text: Str, start_text: Str, end_text: Str) -> Problem {
   written = input.parse("the term", term_text)
@@ -42,12 +38,8 @@ pub fn read_with_index(term_text: Str, index: Str, start: Expression, end: Expre
 }
 
 fn examine(written: Expression, range: Range) -> Problem {
-  term = simplify.simplify(written, range.term_scope()) catch e {
-    match e {
-      simplify.Undefined(found) => fail Refusal.undefined(found, range)
-      simplify.Unsupported(found) => fail Refusal.unsupported(found, range)
-      integers.TooLarge(too_large) => fail too_large
-    }
+  term = simplify.simplify(written, range.term_scope()) catch Trouble(trouble) {
+    fail input.BadTerm { trouble, range }
   }
 
   Problem { written, term, range }
@@ -77,10 +69,6 @@ fn read_range(term: Expression, start: Expression, end: Expression) -> Range {
 
 fn read_limit(limit: Expression, length: Str) -> Linear? {
   everywhere = Scope { index: length, start: integer(Int.min_value()) }
-  value = simplify.simplify(limit, everywhere) catch simplify.Undefined(_)
-      | simplify.Unsupported(_) {
-    return none
-  }
-
+  value = simplify.simplify(limit, everywhere) catch Trouble(_) { return none }
   simplify.to_linear(value)
 }

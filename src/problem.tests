@@ -23,7 +23,7 @@ test "a range that isn't understood is refused" {
 }
 
 test "the term is only examined inside the range" {
-  expect read("1/k", "0", "n") fails Refusal.undefined(_, _)
-  expect read("1/(k - 1000000)", "1", "n") fails Refusal.undefined(_, _)
+  expect read("1/k", "0", "n") fails input.BadTerm { trouble: :undefined(_), .. }
+  expect read("1/(k - 1000000)", "1", "n") fails input.BadTerm { trouble: :undefined(_), .. }
   expect range_text("1/k", "1", "n") == "k = 1 to n, n >= 0"
 }

@@ -7,7 +7,8 @@ import ./notation
 import ./parser
 import ./problem { Problem }
 import ./ratio { Ratio }
-import ./simplify { Undefined, Unsupported }
+import ./simplify
+import ./trouble { Trouble }
 
 // These are the very texts that get printed, so the check also covers how they were written out.
 pub data Proof {
@@ -47,7 +48,7 @@ pub fn write(problem: Problem, partial_sum: Combination) -> Proof {
 // both sides defined. It takes nothing from Gosper's algorithm.
 pub fn holds(problem: Problem, proof: Proof) -> Bool {
   if not ratio.all_hold(problem, proof.ratios) { return false }
-  equations_hold(problem, proof) catch ParseError(_) | Undefined(_) | Unsupported(_) { false }
+  equations_hold(problem, proof) catch ParseError(_) | Trouble(_) { false }
 }
 
 fn equations_hold(problem: Problem, proof: Proof) -> Bool {

@@ -6,7 +6,8 @@ import ./notation
 import ./parser
 import ./problem { Problem }
 import ./read_back
-import ./simplify { Undefined, Unsupported }
+import ./simplify
+import ./trouble { Trouble }
 
 // These are the very texts that get printed. There is no `part` if the whole term is of one kind.
 pub data Ratio { part: Text?, value: Text }
@@ -27,7 +28,7 @@ pub fn all_hold(problem: Problem, ratios: [Ratio]) -> Bool {
 pub fn holds(problem: Problem, ratio: Ratio) -> Bool { checked_part(problem, ratio) is not none }
 
 fn checked_part(problem: Problem, ratio: Ratio) -> Term? {
-  matching_part(problem, ratio) catch ParseError(_) | Undefined(_) | Unsupported(_) { none }
+  matching_part(problem, ratio) catch ParseError(_) | Trouble(_) { none }
 }
 
 // The next term comes from putting k + 1 in the text, so this takes nothing from `Term.step`.

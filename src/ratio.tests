@@ -1,3 +1,4 @@
+import ./input { BadTerm }
 import ./model
 import ./nested
 
@@ -44,7 +45,7 @@ test "no part may be left out or listed twice" {
 
 test "the ratios lead from each term to the next, on a calculator" (seed: Int) {
   tree = nested.draw(seed, 2)
-  sum = problem.read(tree.typed(), "4", "n") catch problem.Refusal.undefined(_, _) { return }
+  sum = problem.read(tree.typed(), "4", "n") catch BadTerm { trouble: :undefined(_), .. } { return }
   ratios = written(sum)
   expect all_hold(sum, ratios)
 

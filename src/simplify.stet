@@ -8,25 +8,19 @@ import ./integers { integer }
 import ./polynomial { Polynomial }
 import ./rational { Rational }
 import ./roots
-
-pub type Cause = zero_divisor | negative_factorial
-
-// When the index is `at`, `part` is a divisor that's 0, or the negative argument of a factorial.
-// No earlier point is undefined, unless `may_be_late`.
-pub data Undefined { at: Integer, part: Expression, cause: Cause, may_be_late: Bool = false }
-
-pub type Reason = name | divisor | fixed_divisor | exponent | base | factorial
-pub data Unsupported { part: Expression, reason: Reason }
+import ./trouble { Cause, Rule, Trouble, Undefined, Unsupported }
 
 // The result has the expression's value everywhere in the scope.
 pub fn simplify(expression: Expression, scope: Scope) -> Combination {
   var reader = Reader { scope }
   simplified = reader.visit(expression)
   if reader.undefined is some(found) {
-    fail if simplified is none { earliest(expression, scope, found) } else { found }
+    fail Trouble.undefined(
+      if simplified is none { earliest(expression, scope, found) } else { found }
+    )
   }
 
-  if reader.unsupported is some(first) { fail first }
+  if reader.unsupported is some(first) { fail Trouble.unsupported(first) }
   simplified else panic("a part is only given up for a reason")
 }
 
@@ -40,12 +34,12 @@ type Reader {
 }
 
 fn Reader.note_undefined(edit self, at: Integer, part: Expression, cause: Cause) {
-  if @undefined is some(known) and not integers.is_less(at, known.at) { return }
+  if @undefined?.at is some(known) and not integers.is_less(at, known) { return }
   @undefined = Undefined { at, part, cause }
 }
 
-fn Reader.refuse<T>(edit self, part: Expression, reason: Reason) -> T? {
-  if @unsupported is none { @unsupported = Unsupported { part, reason } }
+fn Reader.refuse<T>(edit self, part: Expression, rule: Rule) -> T? {
+  if @unsupported is none { @unsupported = Unsupported { part, rule } }
   none
 }
 

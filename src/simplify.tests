@@ -9,12 +9,14 @@ fn from(start: Int, text: Str) -> Combination {
 fn are_equal(left: Str, right: Str) -> Bool { from(1, left).sub(from(1, right)).is_zero() }
 
 // Says what stops the expression from being simplified.
-fn trouble(start: Int, text: Str) -> Text {
+fn trouble_with(start: Int, text: Str) -> Text {
   _ = from(start, text) catch e {
     return match e {
-      Undefined(found) => "{found.cause.name} {found.part} at {found.at}"
+      Trouble(
+        :undefined(found)
+      ) => "{found.cause.name} {found.part} at {found.at else panic("it has a point")}"
         + if found.may_be_late { " or earlier" } else { "" }
-      Unsupported(found) => "{found.reason.name} {found.part}"
+      Trouble(:unsupported(found)) => "{found.rule.name} {found.part}"
       else => "{e}"
     }
   }
@@ -34,58 +36,59 @@ test "different spellings of a term agree" {
 }
 
 test "an undefined point is found even if it would cancel" {
-  expect trouble(1, "(k - 5)/(k - 5)") == "zero_divisor k - 5 at 5"
-  expect trouble(1, "1/(k - 5) - 1/(k - 5)") == "zero_divisor k - 5 at 5"
-  expect trouble(1, "0*(k - 5)^-1") == "zero_divisor k - 5 at 5"
-  expect trouble(1, "(1/(k - 5))^0") == "zero_divisor k - 5 at 5"
-  expect trouble(1, "1/(1/(k - 5))") == "zero_divisor k - 5 at 5"
-  expect trouble(0, "2^(k^2/k)") == "zero_divisor k at 0"
-  expect trouble(0, "1/((k + 1)! - k!)") == "zero_divisor (k + 1)! - k! at 0"
-  expect trouble(0, "k*(k - 1)!") == "negative_factorial k - 1 at 0"
-  expect trouble(1, "(9 - 2k)!/(9 - 2k)!") == "negative_factorial 9 - 2*k at 5"
-  expect trouble(1, "k + 0*(-1)!") == "negative_factorial -1 at 1"
-  expect trouble(4, "1/(k - k)") == "zero_divisor k - k at 4"
-  expect trouble(1, "1/(k^2 - 10^40)") == "zero_divisor k^2 - 10^40 at 100000000000000000000"
+  expect trouble_with(1, "(k - 5)/(k - 5)") == "zero_divisor k - 5 at 5"
+  expect trouble_with(1, "1/(k - 5) - 1/(k - 5)") == "zero_divisor k - 5 at 5"
+  expect trouble_with(1, "0*(k - 5)^-1") == "zero_divisor k - 5 at 5"
+  expect trouble_with(1, "(1/(k - 5))^0") == "zero_divisor k - 5 at 5"
+  expect trouble_with(1, "1/(1/(k - 5))") == "zero_divisor k - 5 at 5"
+  expect trouble_with(0, "2^(k^2/k)") == "zero_divisor k at 0"
+  expect trouble_with(0, "1/((k + 1)! - k!)") == "zero_divisor (k + 1)! - k! at 0"
+  expect trouble_with(0, "k*(k - 1)!") == "negative_factorial k - 1 at 0"
+  expect trouble_with(1, "(9 - 2k)!/(9 - 2k)!") == "negative_factorial 9 - 2*k at 5"
+  expect trouble_with(1, "k + 0*(-1)!") == "negative_factorial -1 at 1"
+  expect trouble_with(4, "1/(k - k)") == "zero_divisor k - k at 4"
+  expect trouble_with(1, "1/(k^2 - 10^40)") == "zero_divisor k^2 - 10^40 at 100000000000000000000"
 }
 
 test "the earliest undefined point is the one reported" {
-  expect trouble(1, "(7 - k)! + 1/(k - 9) + 1/(k - 3)") == "zero_divisor k - 3 at 3"
-  expect trouble(1, "1/((5 - k)! - (4 - k)!)") == "zero_divisor (5 - k)! - (4 - k)! at 4"
-  expect trouble(1, "((5 - k)!*(k - 2))^-1") == "zero_divisor (5 - k)!*(k - 2) at 2"
-  expect trouble(1, "(2 - k + 0*(5 - k)!)!") == "negative_factorial 2 - k + 0*(5 - k)! at 3"
-  expect trouble(1, "1/((k - 2)/((k - 2)*(5 - k)!))") == "zero_divisor (k - 2)*(5 - k)! at 2"
+  expect trouble_with(1, "(7 - k)! + 1/(k - 9) + 1/(k - 3)") == "zero_divisor k - 3 at 3"
+  expect trouble_with(1, "1/((5 - k)! - (4 - k)!)") == "zero_divisor (5 - k)! - (4 - k)! at 4"
+  expect trouble_with(1, "((5 - k)!*(k - 2))^-1") == "zero_divisor (5 - k)!*(k - 2) at 2"
+  expect trouble_with(1, "(2 - k + 0*(5 - k)!)!") == "negative_factorial 2 - k + 0*(5 - k)! at 3"
+  expect trouble_with(1, "1/((k - 2)/((k - 2)*(5 - k)!))") == "zero_divisor (k - 2)*(5 - k)! at 2"
 }
 
 test "finding it doesn't multiply out a product's factorials" {
   divisor = "k!*(k + 10^8)!*(10^30 - k)!*(10^20 - 10^10*k)!*(k - 10^9)"
-  expect trouble(1, "1/({divisor})") == "zero_divisor {divisor} at 1000000000"
+  expect trouble_with(1, "1/({divisor})") == "zero_divisor {divisor} at 1000000000"
 }
 
 test "a part that's refused, or is too large, may hide an earlier point" {
-  expect trouble(1, "(7 - k)! + k^k + 1/(k - 9) + 1/(k - 3)")
+  expect trouble_with(1, "(7 - k)! + k^k + 1/(k - 9) + 1/(k - 3)")
     == "zero_divisor k - 3 at 3 or earlier"
-  expect trouble(1, "1/((5 - k)! - 6)") == "negative_factorial 5 - k at 6 or earlier"
-  expect trouble(1, "1/((5 - k)! - (10^10 - k)!)") == "negative_factorial 5 - k at 6 or earlier"
-  expect trouble(1, "1/(k^k*(k - 1)) + 1/(k - 9)") == "zero_divisor k^k*(k - 1) at 1"
+  expect trouble_with(1, "1/((5 - k)! - 6)") == "negative_factorial 5 - k at 6 or earlier"
+  expect trouble_with(1, "1/((5 - k)! - (10^10 - k)!)")
+    == "negative_factorial 5 - k at 6 or earlier"
+  expect trouble_with(1, "1/(k^k*(k - 1)) + 1/(k - 9)") == "zero_divisor k^k*(k - 1) at 1"
 }
 
 test "a point outside the range is no trouble" {
-  expect trouble(6, "1/(k - 5) + (k - 6)! + 1/(2k - 15)") == "none"
+  expect trouble_with(6, "1/(k - 5) + (k - 6)! + 1/(2k - 15)") == "none"
 }
 
 test "what isn't hypergeometric is refused" {
-  expect trouble(1, "1/(2^k + 1)") == "divisor 2^k + 1"
-  expect trouble(1, "1/(n - k)") == "divisor n - k"
-  expect trouble(1, "k/n") == "fixed_divisor n"
-  expect trouble(1, "2^(k^2)") == "exponent k^2"
-  expect trouble(1, "2^(n*k)") == "exponent n*k"
-  expect trouble(1, "k^(1/2)") == "exponent 1/2"
-  expect trouble(1, "k^k") == "base k^k"
-  expect trouble(1, "n^k") == "base n^k"
-  expect trouble(1, "0^k") == "base 0^k"
-  expect trouble(1, "(k/2)!") == "factorial k/2"
-  expect trouble(1, "(n - k)!") == "factorial n - k"
-  expect trouble(1, "x*k") == "name x"
+  expect trouble_with(1, "1/(2^k + 1)") == "divisor 2^k + 1"
+  expect trouble_with(1, "1/(n - k)") == "divisor n - k"
+  expect trouble_with(1, "k/n") == "fixed_divisor n"
+  expect trouble_with(1, "2^(k^2)") == "exponent k^2"
+  expect trouble_with(1, "2^(n*k)") == "exponent n*k"
+  expect trouble_with(1, "k^(1/2)") == "exponent 1/2"
+  expect trouble_with(1, "k^k") == "base k^k"
+  expect trouble_with(1, "n^k") == "base n^k"
+  expect trouble_with(1, "0^k") == "base 0^k"
+  expect trouble_with(1, "(k/2)!") == "factorial k/2"
+  expect trouble_with(1, "(n - k)!") == "factorial n - k"
+  expect trouble_with(1, "x*k") == "name x"
 }
 
 fn Combination.value(self, k: Int, n: Int) -> Exact {
@@ -100,8 +103,8 @@ test "agrees with a calculator" (left: List<Piece>, right: List<Piece>, start: S
   written = parser.parse(text)
   points = List.filled_by(9, step => start + step)
   undefined_at = points.first_where(k => model.value(written, k, 2) is none)
-  simplified = from(start, text) catch Undefined(found) {
-    expect found.at.to_int() == undefined_at
+  simplified = from(start, text) catch Trouble.undefined(found) {
+    expect found.at?.to_int() == undefined_at
     return
   }
 
@@ -114,8 +117,8 @@ type Start = Int where -3 <= it <= 6
 
 // Returns true if the term was accepted. It may not be refused.
 fn expect_agreement(tree: Tree, start: Int) -> Bool {
-  simplified = from(start, tree.typed()) catch Undefined(found) {
-    at = found.at.to_int() else panic("the point is small")
+  simplified = from(start, tree.typed()) catch Trouble.undefined(found) {
+    at = found.at?.to_int() else panic("the point is small")
     expect at >= start and tree.value(at, 2) is none and not found.may_be_late
     expect model.value(found.part, at, 2) is some(part) and match found.cause {
       :zero_divisor => part.top.is_zero()
@@ -176,7 +179,7 @@ const ones: List<Text> = [
 test "trouble isn't lost inside any two operations" {
   one = each(ones).replace("X", "({each(ones)})")
   expect are_equal(one.replace("X", "(k + 5)"), "1")
-  expect trouble(1, one.replace("X", "(1/(k - 5))")) == "zero_divisor k - 5 at 5"
-  expect trouble(1, one.replace("X", "(1/(4 - k)!)")) == "negative_factorial 4 - k at 5"
-  expect trouble(1, one.replace("X", "(k^k)")) == "base k^k"
+  expect trouble_with(1, one.replace("X", "(1/(k - 5))")) == "zero_divisor k - 5 at 5"
+  expect trouble_with(1, one.replace("X", "(1/(4 - k)!)")) == "negative_factorial 4 - k at 5"
+  expect trouble_with(1, one.replace("X", "(k^k)")) == "base k^k"
 }

@@ -1,4 +1,5 @@
 import random
+import ./input { BadTerm }
 import ./loops
 import ./model { Exact, Piece, Small }
 import ./nested
@@ -95,22 +96,28 @@ test "a planted formula is found, and is the true sum" (
   end: End,
 ) {
   term = "{model.product_text(pieces, "(k + 1)")} - {model.product_text(pieces)}"
-  sum = problem.read(term, "{start}", end.text) catch problem.Refusal.undefined(_, _) { return }
+  sum = problem.read(term, "{start}", end.text) catch BadTerm { trouble: :undefined(_), .. } {
+    return
+  }
+
   :formula(found) = solve(sum) else panic("{term} telescopes")
   expect_true_sum(sum, found)
 }
 
 test "any formula is the true sum" (left: List<Piece>, right: List<Piece>, start: Small, end: End) {
   term = "{model.product_text(left)} - n*{model.product_text(right.first_items(1))}/2^n"
-  sum = problem.read(term, "{start}", end.text) catch problem.Refusal.undefined(_, _) { return }
+  sum = problem.read(term, "{start}", end.text) catch BadTerm { trouble: :undefined(_), .. } {
+    return
+  }
+
   if solve(sum) is :formula(found) { expect_true_sum(sum, found) }
 }
 
 test "a planted formula is found in a nested term" (seed: Int, start: Small, end: End) {
   (tree, first) = (nested.draw(seed, 2), start + 3)
   term = "{tree.typed("(k + 1)")} - ({tree.typed()})"
-  sum = problem.read(term, "{first}", end.text) catch problem.Refusal.undefined(found, _) {
-    at = found.at.to_int() else panic("the point is small")
+  sum = problem.read(term, "{first}", end.text) catch BadTerm { trouble: :undefined(found), .. } {
+    at = found.at?.to_int() else panic("the point is small")
     expect tree.value(at, 0) is none or tree.value(at + 1, 0) is none
     return
   }

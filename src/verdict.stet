@@ -9,7 +9,8 @@ import ./problem { Problem }
 import ./ratio { Ratio }
 import ./read_back
 import ./shifts
-import ./simplify { Undefined, Unsupported }
+import ./simplify
+import ./trouble { Trouble }
 
 // The kind of formula that's ruled out. When the length is also in the term, a sum can have a
 // formula without telescoping, as the binomial theorem shows. So less is ruled out.
@@ -90,10 +91,7 @@ fn is_right_kind(kind: Kind, problem: Problem) -> Bool {
   (length, scope) = (problem.range.length, problem.range.term_scope())
   if not problem.written.names().has(length) { return kind is :hypergeometric }
   at_one = problem.written.with_value(length, expression.of_int(1))
-  term_at_one = simplify.simplify(at_one, scope) catch Undefined(_) | Unsupported(_) {
-    return false
-  }
-
+  term_at_one = simplify.simplify(at_one, scope) catch Trouble(_) { return false }
   term_at_one.sub(problem.term).is_zero() == (kind is :hypergeometric)
 }
 
