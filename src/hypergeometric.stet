@@ -162,6 +162,20 @@ pub fn Combination.new(terms: [Term]) -> Combination {
 
 pub fn Combination.of(coefficient: Fraction) -> Combination { Combination([Term.of(coefficient)]) }
 
+pub fn Combination.whole(take n: Integer) -> Combination {
+  Combination.of(Fraction.constant(Rational.whole(n)))
+}
+
+pub fn Combination.sum(parts: [Combination]) -> Combination {
+  Combination(parts.flat_map(part => part.terms))
+}
+
+pub fn Combination.product(factors: [Combination]) -> Combination {
+  var total = Combination.of(Fraction.one())
+  for factor in factors { total = total.mul(factor) }
+  total
+}
+
 fn Combination.include(edit self, term: Term) {
   at = @terms.find_where(each => each.is_similar(term)) else {
     if not term.coefficient.is_zero() { @terms.push(term) }
@@ -178,6 +192,11 @@ fn Combination.include(edit self, term: Term) {
 }
 
 pub fn Combination.is_zero(self) -> Bool { @terms.is_empty() }
+
+pub fn Combination.to_constant(self) -> Rational? {
+  [term] = @terms else return if @is_zero() { Rational.of(0) } else { none }
+  if term.kernel() == Term.of(Fraction.one()) { term.coefficient.to_constant() } else { none }
+}
 
 pub fn Combination.add(self, other: Combination) -> Combination {
   Combination(@terms + other.terms)

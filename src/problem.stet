@@ -4,8 +4,9 @@ import ./hypergeometric { Combination, Scope, Weight }
 import ./input
 import ./integers { integer }
 import ./letters { Letter }
+import ./linear { Linear }
 import ./range { Range }
-import ./simplify { Linear }
+import ./simplify
 import ./trouble { Trouble }
 
 // Only `read` makes one, so the term is defined all through the range.
@@ -70,5 +71,5 @@ fn read_range(term: Expression, start: Expression, end: Expression) -> Range {
 fn read_limit(limit: Expression, length: Str) -> Linear? {
   everywhere = Scope { index: length, start: integer(Int.min_value()) }
   value = simplify.simplify(limit, everywhere) catch Trouble(_) { return none }
-  simplify.to_linear(value)
+  Linear.from(value)
 }

@@ -5,6 +5,7 @@ import ./expression { Expression }
 import ./fraction { Fraction }
 import ./hypergeometric { Combination, Factorial, Scope, Term, Weight }
 import ./integers { integer }
+import ./linear { Linear }
 import ./polynomial { Polynomial }
 import ./rational { Rational }
 import ./roots
@@ -46,10 +47,10 @@ fn Reader.refuse<T>(edit self, part: Expression, rule: Rule) -> T? {
 // Returns none if the expression has no Combination.
 fn Reader.visit(edit self, expression: Expression) -> Combination? {
   match expression {
-    :number(n) => constant(Rational.whole(n.to_integer()))
+    :number(n) => Combination.whole(n.to_integer())
     :name(name) => @visit_name(name)
-    :sum(parts) => Combination((try @visit_all(parts)).flat_map(part => part.terms))
-    :product(factors) => product(try @visit_all(factors))
+    :sum(parts) => Combination.sum(try @visit_all(parts))
+    :product(factors) => Combination.product(try @visit_all(factors))
     :negative(inner) => (try @visit(inner)).neg()
     :reciprocal(inner) => @invert(try @visit(inner), inner)
     :power(base, exponent) => @visit_power(base, exponent)
@@ -90,8 +91,8 @@ fn Reader.invert(edit self, divisor: Combination, written: Expression) -> Combin
 
 fn Reader.visit_power(edit self, base: Expression, exponent: Expression) -> Combination? {
   visited = try @visit_all([base, exponent])
-  linear = to_linear(visited[1]) else return @refuse(exponent, :exponent)
-  if to_constant(visited[0]) is some(number) and not number.is_zero() {
+  linear = Linear.from(visited[1]) else return @refuse(exponent, :exponent)
+  if visited[0].to_constant() is some(number) and not number.is_zero() {
     return Combination([exponential(number, linear)])
   }
 
@@ -111,9 +112,7 @@ fn exponential(base: Rational, exponent: Linear) -> Term {
 
 fn Reader.visit_factorial(edit self, argument: Expression) -> Combination? {
   linear = try @visit_argument(argument)
-  if linear.is_constant() {
-    return constant(Rational.whole(integers.factorial(linear.offset)))
-  }
+  if linear.is_constant() { return Combination.whole(integers.factorial(linear.offset)) }
 
   factorial = Factorial { slope: integers.to_count(linear.slope), offset: linear.offset, power: 1 }
   Combination([Term { ..Term.of(Fraction.one()), factorials: [factorial] }])
@@ -121,9 +120,9 @@ fn Reader.visit_factorial(edit self, argument: Expression) -> Combination? {
 
 // Returns none if the factorial of this argument has no Combination.
 fn Reader.visit_argument(edit self, argument: Expression) -> Linear? {
-  linear = to_linear(try @visit(argument)) else return @refuse(argument, :factorial)
+  linear = Linear.from(try @visit(argument)) else return @refuse(argument, :factorial)
   if not linear.fixed_slope.is_zero() { return @refuse(argument, :factorial) }
-  at = first_negative(linear, @scope.start) else return linear
+  at = linear.first_negative(@scope.start) else return linear
   @note_undefined(at, argument, :negative_factorial)
   if @keeps_falling and at != @scope.start { linear } else { none }
 }
@@ -183,59 +182,5 @@ fn Reader.search_factor(edit self, factor: Expression, divisor: Expression) {
 
 // Returns none unless it's the same integer everywhere.
 fn Reader.fixed_exponent(edit self, exponent: Expression) -> Integer? {
-  (try to_constant(try @visit(exponent))).to_integer()
-}
-
-// Returns the first k from `start` on at which slope*k + offset is negative.
-fn first_negative(linear: Linear, start: Integer) -> Integer? {
-  claim if result is some(at) { at.value() >= start.value() and linear.value(at.value()) < 0 }
-  claim every k: Integer {
-    if k.value() >= start.value() and linear.value(k.value()) < 0 {
-      result is some(at) and at.value() <= k.value()
-    }
-  }
-
-  at_start = linear.slope.mul(start).add(linear.offset)
-  proof integers.sign_by_value(at_start)
-  if at_start.negative { return start }
-  if not linear.slope.negative { return none }
-  integers.floor_quotient(linear.offset, linear.slope.neg()).add_int(1)
-}
-
-// slope*k + fixed_slope*n + offset
-pub data Linear { slope: Integer, fixed_slope: Integer, offset: Integer }
-
-spec fn Linear.value(self, k: Int) -> Int { @slope.value() * k + @offset.value() }
-
-fn Linear.is_constant(self) -> Bool { @slope.is_zero() and @fixed_slope.is_zero() }
-
-pub fn to_linear(value: Combination) -> Linear? {
-  var linear = Linear { slope: integer(0), fixed_slope: integer(0), offset: integer(0) }
-  for term in value.terms {
-    is_plain = term.base.is_one() and term.weight.base.is_one() and term.factorials.is_empty()
-    if not is_plain or term.coefficient.denominator != Polynomial.one() { return none }
-    polynomial = term.coefficient.numerator
-    if polynomial.degree() + term.weight.degree > 1 { return none }
-    if term.weight.degree == 1 {
-      linear.fixed_slope = polynomial.coefficient(0)
-    } else {
-      linear.slope = polynomial.coefficient(1)
-      linear.offset = polynomial.coefficient(0)
-    }
-  }
-
-  linear
-}
-
-fn constant(value: Rational) -> Combination { Combination.of(Fraction.constant(value)) }
-
-fn to_constant(value: Combination) -> Rational? {
-  [term] = value.terms else return if value.is_zero() { Rational.of(0) } else { none }
-  if term.kernel() == Term.of(Fraction.one()) { term.coefficient.to_constant() } else { none }
-}
-
-fn product(factors: [Combination]) -> Combination {
-  var total = Combination.of(Fraction.one())
-  for factor in factors { total = total.mul(factor) }
-  total
+  (try (try @visit(exponent)).to_constant()).to_integer()
 }

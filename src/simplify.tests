@@ -93,7 +93,7 @@ test "what isn't hypergeometric is refused" {
 
 fn Combination.value(self, k: Int, n: Int) -> Exact {
   in_n = Combination(@at(0, integer(k)).terms.map(term => term.with_weight_merged()))
-  number = to_constant(in_n.at(0, integer(n))) else panic("no variable is left")
+  number = in_n.at(0, integer(n)).to_constant() else panic("no variable is left")
   Exact { top: number.numerator, bottom: number.denominator }
 }
 
