@@ -8,6 +8,7 @@ import ./linear { Linear }
 import ./range { Range }
 import ./simplify
 import ./trouble { Trouble }
+import ./undefined_point
 
 // Only `read` makes one, so the term is defined all through the range.
 pub type Problem {
@@ -39,7 +40,13 @@ pub fn read_with_index(term_text: Str, index: Str, start: Expression, end: Expre
 }
 
 fn examine(written: Expression, range: Range) -> Problem {
-  term = simplify.simplify(written, range.term_scope()) catch Trouble(trouble) {
+  scope = range.term_scope()
+  term = simplify.simplify(written, scope) catch Trouble(met) {
+    trouble: Trouble = match met {
+      :undefined(found) => :undefined(undefined_point.earliest(written, scope, found))
+      :unsupported(_) => met
+    }
+
     fail input.BadTerm { trouble, range }
   }
 

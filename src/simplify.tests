@@ -1,23 +1,24 @@
+import ./input { BadTerm }
+import ./integers { integer }
 import ./model { Exact, Piece, Small }
 import ./nested { Depth, Tree }
 import ./parser
+import ./problem
 
-fn from(start: Int, text: Str) -> Combination {
-  simplify(parser.parse(text), Scope { index: "k", start: integer(start), fixed: "n" })
-}
+fn from(start: Int, text: Str) -> Combination { problem.read(text, "{start}", "n").term }
 
 fn are_equal(left: Str, right: Str) -> Bool { from(1, left).sub(from(1, right)).is_zero() }
 
 // Says what stops the expression from being simplified.
-fn trouble_with(start: Int, text: Str) -> Text {
-  _ = from(start, text) catch e {
-    return match e {
-      Trouble(
-        :undefined(found)
-      ) => "{found.cause.name} {found.part} at {found.at else panic("it has a point")}"
-        + if found.may_be_late { " or earlier" } else { "" }
-      Trouble(:unsupported(found)) => "{found.rule.name} {found.part}"
-      else => "{e}"
+pub fn trouble_with(start: Int, text: Str) -> Text {
+  _ = from(start, text) catch BadTerm(term) {
+    return match term.trouble {
+      :undefined(found) => {
+        at = found.at else panic("a single sum is undefined at a point")
+        "{found.cause.name} {found.part} at {at}"
+          + if found.may_be_late { " or earlier" } else { "" }
+      }
+      :unsupported(found) => "{found.rule.name} {found.part}"
     }
   }
 
@@ -50,28 +51,6 @@ test "an undefined point is found even if it would cancel" {
   expect trouble_with(1, "1/(k^2 - 10^40)") == "zero_divisor k^2 - 10^40 at 100000000000000000000"
 }
 
-test "the earliest undefined point is the one reported" {
-  expect trouble_with(1, "(7 - k)! + 1/(k - 9) + 1/(k - 3)") == "zero_divisor k - 3 at 3"
-  expect trouble_with(1, "1/((5 - k)! - (4 - k)!)") == "zero_divisor (5 - k)! - (4 - k)! at 4"
-  expect trouble_with(1, "((5 - k)!*(k - 2))^-1") == "zero_divisor (5 - k)!*(k - 2) at 2"
-  expect trouble_with(1, "(2 - k + 0*(5 - k)!)!") == "negative_factorial 2 - k + 0*(5 - k)! at 3"
-  expect trouble_with(1, "1/((k - 2)/((k - 2)*(5 - k)!))") == "zero_divisor (k - 2)*(5 - k)! at 2"
-}
-
-test "finding it doesn't multiply out a product's factorials" {
-  divisor = "k!*(k + 10^8)!*(10^30 - k)!*(10^20 - 10^10*k)!*(k - 10^9)"
-  expect trouble_with(1, "1/({divisor})") == "zero_divisor {divisor} at 1000000000"
-}
-
-test "a part that's refused, or is too large, may hide an earlier point" {
-  expect trouble_with(1, "(7 - k)! + k^k + 1/(k - 9) + 1/(k - 3)")
-    == "zero_divisor k - 3 at 3 or earlier"
-  expect trouble_with(1, "1/((5 - k)! - 6)") == "negative_factorial 5 - k at 6 or earlier"
-  expect trouble_with(1, "1/((5 - k)! - (10^10 - k)!)")
-    == "negative_factorial 5 - k at 6 or earlier"
-  expect trouble_with(1, "1/(k^k*(k - 1)) + 1/(k - 9)") == "zero_divisor k^k*(k - 1) at 1"
-}
-
 test "a point outside the range is no trouble" {
   expect trouble_with(6, "1/(k - 5) + (k - 6)! + 1/(2k - 15)") == "none"
 }
@@ -88,7 +67,14 @@ test "what isn't hypergeometric is refused" {
   expect trouble_with(1, "0^k") == "base 0^k"
   expect trouble_with(1, "(k/2)!") == "factorial k/2"
   expect trouble_with(1, "(n - k)!") == "factorial n - k"
-  expect trouble_with(1, "x*k") == "name x"
+}
+
+test "a letter that's outside the scope is refused" {
+  scope = Scope { index: "k", start: integer(1), fixed: "n" }
+  expect simplify(parser.parse("x*k"), scope) fails Trouble.unsupported(trouble.Unsupported {
+    part: :name("x"),
+    rule: :name,
+  })
 }
 
 fn Combination.value(self, k: Int, n: Int) -> Exact {
@@ -103,7 +89,7 @@ test "agrees with a calculator" (left: List<Piece>, right: List<Piece>, start: S
   written = parser.parse(text)
   points = List.filled_by(9, step => start + step)
   undefined_at = points.first_where(k => model.value(written, k, 2) is none)
-  simplified = from(start, text) catch Trouble.undefined(found) {
+  simplified = from(start, text) catch BadTerm { trouble: :undefined(found), .. } {
     expect found.at?.to_int() == undefined_at
     return
   }
@@ -116,8 +102,8 @@ test "agrees with a calculator" (left: List<Piece>, right: List<Piece>, start: S
 type Start = Int where -3 <= it <= 6
 
 // Returns true if the term was accepted. It may not be refused.
-fn expect_agreement(tree: Tree, start: Int) -> Bool {
-  simplified = from(start, tree.typed()) catch Trouble.undefined(found) {
+pub fn expect_agreement(tree: Tree, start: Int) -> Bool {
+  simplified = from(start, tree.typed()) catch BadTerm { trouble: :undefined(found), .. } {
     at = found.at?.to_int() else panic("the point is small")
     expect at >= start and tree.value(at, 2) is none and not found.may_be_late
     expect model.value(found.part, at, 2) is some(part) and match found.cause {
@@ -154,12 +140,6 @@ test "many deep terms are accepted, and many are undefined" {
   }
 
   expect 50 <= accepted <= 150
-}
-
-test "a factorial such as (5 - k)! hides no earlier point" {
-  for seed in 0..600 {
-    _ = expect_agreement(nested.draw(seed, 2, may_fall: true), seed % 4 - 3)
-  }
 }
 
 // Each of these is 1 wherever X is defined and isn't 0.
