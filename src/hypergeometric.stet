@@ -11,7 +11,7 @@ import ./rational { Rational }
 // `index` takes every integer from `start` on. `fixed` may be any integer.
 pub data Scope { index: Text, start: Integer, fixed: Text? = none }
 
-// ((slope*k + offset)!)^power. The slope is only negative in the search for an undefined point.
+// ((slope*k + offset)!)^power
 pub data Factorial { slope: Count, offset: Integer, power: Count } where slope != 0 and power != 0
 
 pub fn Factorial.argument(self) -> Polynomial { Polynomial.linear(integer(@slope), @offset) }
@@ -38,6 +38,11 @@ pub fn Weight.one() -> Weight { Weight { degree: 0, base: Rational.of(1) } }
 pub data Term { coefficient: Fraction, base: Rational, factorials: List<Factorial>, weight: Weight }
   where not base.is_zero()
 
+// A factorial that falls is undefined from some k on, so it can't be summed to any length.
+pub spec fn Term.has_positive_slopes(self) -> Bool {
+  every each in @factorials { each.slope > 0 }
+}
+
 pub fn Term.of(coefficient: Fraction) -> Term {
   Term { coefficient, base: Rational.of(1), factorials: [], weight: Weight.one() }
 }
@@ -53,8 +58,10 @@ pub fn Term.is_similar(self, other: Term) -> Bool {
 
 fn Term.growth(self) -> List<(Count, Count)> { @factorials.map(each => (each.slope, each.power)) }
 
-// Returns H(k + 1)/H(k), where H is the kernel.
+// Returns H(k + 1)/H(k), where H is the kernel. This is all that Gosper's algorithm sees of it.
 pub fn Term.step(self) -> Fraction {
+  proved require @has_positive_slopes()
+
   var ratio = Fraction.constant(@base)
   for each in @factorials {
     ratio = ratio.mul(each.ratio_to(each.offset.add_int(each.slope)).reciprocal())
@@ -63,7 +70,11 @@ pub fn Term.step(self) -> Fraction {
   ratio
 }
 
-pub fn Term.neighbor_ratio(self) -> Fraction { @coefficient.neighbor_ratio().mul(@step()) }
+pub fn Term.neighbor_ratio(self) -> Fraction {
+  proved require @has_positive_slopes()
+
+  @coefficient.neighbor_ratio().mul(@step())
+}
 
 // Rewrites the same value with another offset in one of its factorials.
 pub fn Term.with_offset(take self, at: Size, offset: Integer) -> Term {
@@ -75,6 +86,8 @@ pub fn Term.with_offset(take self, at: Size, offset: Integer) -> Term {
 // Lowers each factorial that `other` has with a smaller offset. That never divides by 0, since the
 // factors that come out are all above the smaller argument, which isn't negative.
 pub fn Term.aligned_with(self, other: Term) -> Term {
+  claim if succeeds and @has_positive_slopes() { result.has_positive_slopes() }
+
   var aligned = self
   for at, ours in @factorials {
     theirs = other.factorials.first_where(each => each.slope == ours.slope) else continue
@@ -89,6 +102,10 @@ pub fn Term.aligned_with(self, other: Term) -> Term {
 fn count(n: Int) -> Count { integers.to_count(integer(n)) }
 
 fn Term.mul(self, other: Term) -> Term {
+  claim if succeeds and @has_positive_slopes() and other.has_positive_slopes() {
+    result.has_positive_slopes()
+  }
+
   (left, right) = (@aligned_with(other), other.aligned_with(self))
   var factorials = List<Factorial>()
   by_slope = (left.factorials + right.factorials).sorted_by(each => each.slope)
@@ -154,7 +171,15 @@ pub fn Term.with_weight_merged(self) -> Term {
 // is 0 just when it has none.
 pub type Combination { pub readonly terms: List<Term> }
 
+pub spec fn Combination.has_positive_slopes(self) -> Bool {
+  every term in @terms { term.has_positive_slopes() }
+}
+
 pub fn Combination.new(terms: [Term]) -> Combination {
+  claim if succeeds and terms.all(term => term.has_positive_slopes()) {
+    result.has_positive_slopes()
+  }
+
   var total = Combination { terms: [] }
   for term in terms { total.include(term) }
   total
@@ -209,11 +234,28 @@ pub fn Combination.neg(self) -> Combination {
 pub fn Combination.sub(self, other: Combination) -> Combination { @add(other.neg()) }
 
 pub fn Combination.mul(self, other: Combination) -> Combination {
-  Combination(@terms.flat_map(ours => other.terms.map(theirs => ours.mul(theirs))))
+  claim if succeeds and @has_positive_slopes() and other.has_positive_slopes() {
+    result.has_positive_slopes()
+  }
+
+  spec are_positive = @has_positive_slopes() and other.has_positive_slopes()
+  var products = List<Term>()
+  for ours in @terms {
+    invariant if are_positive { products.all(term => term.has_positive_slopes()) }
+
+    for theirs in other.terms {
+      invariant if are_positive { products.all(term => term.has_positive_slopes()) }
+
+      products.push(ours.mul(theirs))
+    }
+  }
+
+  Combination(products)
 }
 
 pub fn Combination.pow(self, exponent: Count) -> Combination {
   require exponent >= 0
+  claim if succeeds and @has_positive_slopes() { result.has_positive_slopes() }
 
   if @terms is [only] and exponent > 0 { return Combination([only.pow(exponent)]) }
   var product = Combination.of(Fraction.one())

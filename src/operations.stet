@@ -57,6 +57,10 @@ pub fn Findings.power(
   written_base: Expression,
   written_exponent: Expression,
 ) -> Combination? {
+  claim if succeeds and base.has_positive_slopes() and result is some(value) {
+    value.has_positive_slopes()
+  }
+
   linear = Linear.from(exponent) else return @refuse(written_exponent, :exponent)
   if base.to_constant() is some(number) and not number.is_zero() {
     return Combination([exponential(number, linear)])

@@ -16,6 +16,8 @@ pub type Problem {
   pub readonly term: Combination,
   pub readonly range: Range,
 }
+  // No factorial such as (5 - k)! is ever summed.
+  claim @term.has_positive_slopes()
 
 pub fn Problem.sizes(self) -> List<Letter> { letters.named_in(:name(@range.length)) }
 

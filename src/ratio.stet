@@ -13,6 +13,8 @@ import ./trouble { Trouble }
 pub data Ratio { part: Text?, value: Text }
 
 pub fn write(problem: Problem, part: Term) -> Ratio {
+  proved require part.has_positive_slopes()
+
   value = "{notation.write_fraction(part.neighbor_ratio(), problem.range.index)}"
   if problem.term.terms.size == 1 { return Ratio { part: none, value } }
   Ratio { part: "{notation.write(Combination([part]), problem.range.term_scope())}", value }

@@ -7,6 +7,8 @@ import ./trouble { Trouble, Undefined }
 
 // The result has the expression's value everywhere in the scope.
 pub fn simplify(expression: Expression, scope: Scope) -> Combination {
+  claim if succeeds { result.has_positive_slopes() }
+
   var findings = Findings { scope }
   simplified = visit(edit findings, expression)
   if findings.undefined is some(found) {
@@ -21,6 +23,8 @@ pub fn simplify(expression: Expression, scope: Scope) -> Combination {
 
 // Returns none if the expression has no Combination.
 fn visit(edit findings: Findings, expression: Expression) -> Combination? {
+  claim if succeeds and result is some(value) { value.has_positive_slopes() }
+
   match expression {
     :number(n) => Combination.whole(n.to_integer())
     :name(name) => findings.variable(name)
@@ -43,6 +47,10 @@ fn visit(edit findings: Findings, expression: Expression) -> Combination? {
 
 // It carries on after trouble, in case another part is undefined sooner.
 fn visit_all(edit findings: Findings, parts: [Expression]) -> List<Combination>? {
+  claim if succeeds and result is some(values) {
+    every value in values { value.has_positive_slopes() }
+  }
+
   visited = parts.filter_map(part => visit(edit findings, part))
   if visited.size == parts.size { visited } else { none }
 }

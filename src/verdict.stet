@@ -35,6 +35,8 @@ pub data Verdict {
 const highest_listed_degree = 4
 
 pub fn write(problem: Problem, part: Term, form: Form, refutation: Refutation) -> Verdict {
+  proved require part.has_positive_slopes()
+
   (k, equation) = (problem.range.index, form.equation())
   degree_bound = equation.degree_bound()
   trial_count = if 0 <= degree_bound <= highest_listed_degree { degree_bound + 1 } else { 0 }
