@@ -5,6 +5,7 @@ import ./expression { Expression }
 import ./input
 import ./integers { integer }
 import ./letters
+import ./loop_header
 import ./nest
 import ./problem
 import ./range { Range }
@@ -49,16 +50,21 @@ pub fn about_sizes(refusal: evaluation.Refusal) -> Text {
   }
 }
 
+pub fn about_header(refusal: loop_header.Refusal) -> Text {
+  match refusal {
+    :malformed(typed) => "--for has to be like 'i = 1 to n', but it's '{typed}'"
+    :bad_step(typed) => "can't handle the step of the loop {typed}. A step has to be an integer other than 0, with no letters"
+  }
+}
+
 pub fn about_loops(refusal: nest.Refusal) -> Text {
   match refusal {
     :with_range => "--for can't be used with --from or --to"
-    :malformed(typed) => "--for has to be like 'i = 1 to n', but it's '{typed}'"
     :repeated_index(index) => "{index} is the index of more than one loop"
     :bad_limit(typed, limit) =>
       "can't handle the limit {limit} in the loop {typed}. It has to be {limit_shape}"
     :inner_index(typed, index) =>
       "a limit of the loop {typed} uses {index}, which is neither a size nor an outer index"
-    :bad_step(typed) => "can't handle the step of the loop {typed}. A step has to be an integer other than 0, with no letters"
     :uneven(typed, is_certain) => uneven(typed, is_certain)
   }
 }

@@ -3,8 +3,9 @@
 // reached.
 import big { Integer }
 import ./affine { Affine }
+import ./for_loop { Loop }
 import ./integers { integer }
-import ./nest { Loop, Nest }
+import ./nest { Nest }
 import ./shadow
 import ./simplex
 
@@ -34,7 +35,7 @@ pub fn conditions(sum: Nest) -> List<Affine> {
 // k = i + 2 to n is safe when m = n. But it's no use to cover only sizes that reach no pass.
 fn other_condition(inner: Loop, outer: [Loop], known: [Affine]) -> Affine? {
   ways_out(shadow.possible(inner, outer, known), known)
-    .first_where(margin => simplex.is_consistent(nest.facts_inside(outer, known + [margin])))
+    .first_where(margin => simplex.is_consistent(for_loop.facts_inside(outer, known + [margin])))
 }
 
 // It only goes by conditions that can't be avoided, so it's never true by mistake.
@@ -63,7 +64,7 @@ fn ways_out(region: [Affine], known: [Affine]) -> List<Affine> {
 
 // Returns none if the conditions that are known already suffice.
 fn condition_for(inner: Loop, outer: [Loop], known: [Affine]) -> Affine? {
-  (travel, facts) = (inner.travel(outer), nest.facts_inside(outer, known))
+  (travel, facts) = (inner.travel(outer), for_loop.facts_inside(outer, known))
   unit = inner.step.abs()
   if simplex.lower_bound(travel, facts) is some(bound) and bound.shows(travel, facts, unit) {
     return none

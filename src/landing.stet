@@ -2,8 +2,8 @@
 import ./affine { Affine }
 import ./expansion { parse_affine }
 import ./expression { Expression }
+import ./for_loop { Loop }
 import ./integers { integer }
-import ./nest { Loop }
 import ./notation
 import ./stride
 

@@ -1,3 +1,5 @@
+import ./nest
+
 fn odd_pairs() -> List<Loop> {
   nest.read("1", ["i = 1 to 2n by 2", "j = i to 2n by 2"]).loops
 }

@@ -7,6 +7,7 @@ import ./coverage
 import ./evaluation
 import ./input
 import ./integers
+import ./loop_header
 import ./nest { Nest }
 import ./nest_report
 import ./problem { Problem }
@@ -133,6 +134,7 @@ fn main() -> u8 {
         complaint.about_term(found),
       )
       problem.Refusal(refusal) => complain(:refused, complaint.about_range(refusal))
+      loop_header.Refusal(refusal) => complain(:refused, complaint.about_header(refusal))
       nest.Refusal(refusal) => complain(:refused, complaint.about_loops(refusal))
       coverage.TooNarrow(found) => complain(:refused, complaint.too_narrow(found))
       evaluation.Refusal(refusal) => complain(:refused, complaint.about_sizes(refusal))

@@ -5,56 +5,6 @@ test "the loops are read, and every other letter is a size" {
   expect nest.loops[1].travel(nest.loops[..1]) == expansion.parse_affine("o - 2i - 2t + 2")
 }
 
-test "a loop has an index, a start and an end" {
-  text =
-    each("", "i", "i = 1", "1 to n", "ij = 1 to n", "2 = 1 to n", "i = 1 too", "i = n downto 1")
-  expect read("1", [text]) fails Refusal.malformed(_)
-}
-
-test "a limit that can't be parsed is refused" {
-  expect read("1", [
-    each(
-      "i = to n",
-      "i = 1 to",
-      "i = 1 to by 2",
-      "i = 1 to nby 2",
-      "i = 1 by 2 to n",
-      "i = 1 to n to m",
-    ),
-  ]) fails input.Refusal.unreadable(_, _, _)
-}
-
-test "a loop may end with a step" {
-  typed = each("i = b to y by -1", "i=b to(y)by-1", "i = b to y by 1 - 4/2")
-  sum = read("1", [typed])
-  expect sum.loops
-    == [Loop { index: 'i', first: Affine.of('b'), last: Affine.of('y'), step: integer(-1), typed }]
-
-  expect sum.sizes == ['b', 'y']
-}
-
-test "a step is an integer other than 0, with no letters" {
-  step = each("0", "1 - 1", "1/2", "1.5", "1/0", "m", "i", "m - m + 1", "two", "", "2 +", "1 by 1")
-  typed = "j = 1 to n by {step}".trim()
-  expect read("1", ["i = 1 to n", typed]) fails Refusal.bad_step(typed)
-  expect read_as_range("j", [typed]) fails Refusal.bad_step(typed)
-}
-
-test "a loop stops at the last value that hasn't passed its end" {
-  for (typed, stop) in [
-    ("j = 10 to 1 by -3", "1"),
-    ("j = 10 to -1 by -3", "1"),
-    ("j = 1 to 2n by 2", "2n - 1"),
-    ("j = 1 to 0 by 5", "-4"),
-    ("j = n to n + 7 by 4", "n + 4"),
-    ("j = 0 to i by 2", "i - 1"),
-    ("j = 2i to 1 by -4", "2"),
-  ] {
-    loops = read("1", ["i = 1 to 2n by 2", typed]).loops
-    expect loops[1].stop(loops[..1]) == expansion.parse_affine(stop)
-  }
-}
-
 test "a loop whose last value would need rounding is refused" {
   typed = each("j = 1 to n by 2", "j = 2n to 0 by -4", "j = 1 to i by 3", "j = i to n by 2")
   expect read("1", ["i = 1 to 2n by 2", typed]) fails Refusal.uneven(typed, _)

@@ -5,9 +5,10 @@ import ./affine { Affine }
 import ./condition { Condition }
 import ./expansion { expand }
 import ./expression { Expression }
+import ./for_loop { Loop }
 import ./landing { Landing }
 import ./multivariate { Multivariate }
-import ./nest { Loop, Nest }
+import ./nest { Nest }
 import ./notation
 import ./parser
 import ./reach { Reach }

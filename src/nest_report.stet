@@ -2,9 +2,10 @@
 // already.
 import ./affine { Affine }
 import ./evaluation { SizeValues }
+import ./for_loop { Loop }
 import ./integers { integer }
 import ./letters
-import ./nest { Loop, Nest }
+import ./nest { Nest }
 import ./nest_proof { NestProof }
 import ./notation
 import ./report { chain }

@@ -5,8 +5,8 @@ import ./affine { Affine, Point }
 import ./bound { Bound }
 import ./expansion { parse_affine }
 import ./expression { Expression }
+import ./for_loop { Loop, facts_inside, is_reached }
 import ./integers { integer }
-import ./nest { Loop, facts_inside, is_reached }
 import ./notation
 import ./simplex
 

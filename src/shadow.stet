@@ -1,9 +1,9 @@
 // Finds the sizes at which a loop is reached and ends too early, by eliminating the outer indexes.
 // Each answer is a list of values, and stands for the sizes that make none of them negative.
 import ./affine { Affine }
+import ./for_loop { Loop }
 import ./integers { integer }
 import ./letters { Letter }
-import ./nest { Loop }
 import ./simplex
 
 // The loop never ends too early at any other sizes that meet the conditions.
@@ -32,7 +32,7 @@ pub fn certain(inner: Loop, outer: [Loop], conditions: [Affine]) -> List<Affine>
 
 fn too_early(inner: Loop, outer: [Loop], conditions: [Affine]) -> List<Affine> {
   shortfall = Affine.constant(inner.step.abs().neg()).sub(inner.travel(outer))
-  nest.facts_inside(outer, conditions) + [shortfall]
+  for_loop.facts_inside(outer, conditions) + [shortfall]
 }
 
 // Says that each lower limit on the index is at most each upper one, as Fourier and Motzkin do.

@@ -1,9 +1,9 @@
 // What the steps of the loops around a value say about it. Inside i = 1 to 2n by 2, i is odd.
 import big { Integer }
 import ./affine { Affine, Point }
+import ./for_loop { Loop, is_inside }
 import ./integers { integer }
 import ./multiples { is_multiple }
-import ./nest { Loop, is_inside }
 
 // The value is the sum of `remainder`, of `whole`, and of each weight times how far its loop's
 // index has moved. All but the remainder are multiples of the divisor.

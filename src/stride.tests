@@ -1,4 +1,5 @@
 import ./expansion
+import ./nest
 
 fn remainder(text: Str, divisor: Int, typed: [Text]) -> Int? {
   value = try expansion.parse_affine(text)

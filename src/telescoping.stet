@@ -1,9 +1,9 @@
 // Adds up one loop. Polynomials times powers always telescope, so there's no search.
 import ./affine { Affine }
+import ./for_loop { Loop }
 import ./integers { integer }
 import ./letters { Letter }
 import ./multivariate { Monomial, Multivariate }
-import ./nest { Loop }
 import ./rational { Rational }
 
 // Returns the S whose differences S(j) - S(j - step) are the term, and that's 0 before the start.

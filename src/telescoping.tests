@@ -1,4 +1,5 @@
 import ./expansion
+import ./nest
 import ./notation
 import ./parser
 
