@@ -10,21 +10,21 @@ pub Condition is Shown {
   fn text(self) -> Text { "{@greater} >= {@lesser}" }
 }
 
-// Says that the margin isn't negative, with the sizes that raise it on the left.
-pub fn write(margin: Affine) -> Condition {
+// Says that the value isn't negative, with the sizes that raise it on the left.
+pub fn write(condition: Affine) -> Condition {
   var greater = Affine.constant(integer(0))
-  for size in margin.letters().filter(each => not margin.slope(each).negative) {
-    greater = greater.add_multiple(margin.slope(size), Affine.of(size))
+  for size in condition.letters().filter(each => not condition.slope(each).negative) {
+    greater = greater.add_multiple(condition.slope(size), Affine.of(size))
   }
 
   Condition {
     greater: "{notation.write_affine(greater)}",
-    lesser: "{notation.write_affine(greater.sub(margin))}",
+    lesser: "{notation.write_affine(greater.sub(condition))}",
   }
 }
 
 // Reads the condition back, as a value that mustn't be negative.
-pub fn Condition.margin(self) -> Affine? {
+pub fn Condition.to_affine(self) -> Affine? {
   (try expansion.parse_affine(@greater)).sub(try expansion.parse_affine(@lesser))
 }
 

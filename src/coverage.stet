@@ -14,7 +14,7 @@ import ./simplex
 pub data TooNarrow { typed: Text, step: Integer, is_certain: Bool }
 
 // Returns values that the sizes mustn't make negative. None follows from the others.
-pub fn conditions(sum: Nest) -> List<Affine> {
+pub fn find_conditions(sum: Nest) -> List<Affine> {
   var found = List<Affine>()
   for depth, each in sum.loops {
     outer = sum.loops[..depth]
@@ -33,9 +33,10 @@ pub fn conditions(sum: Nest) -> List<Affine> {
 
 // A loop's worst pass may never be reached at some sizes. Inside i = 1 to n and j = i + 1 to m,
 // k = i + 2 to n is safe when m = n. But it's no use to cover only sizes that reach no pass.
-fn other_condition(inner: Loop, outer: [Loop], known: [Affine]) -> Affine? {
-  ways_out(shadow.possible(inner, outer, known), known)
-    .first_where(margin => simplex.is_consistent(for_loop.facts_inside(outer, known + [margin])))
+fn other_condition(inner: Loop, outer: [Loop], conditions: [Affine]) -> Affine? {
+  ways_out(shadow.possible(inner, outer, conditions), conditions).first_where(
+    condition => simplex.is_consistent(for_loop.facts_inside(outer, conditions + [condition]))
+  )
 }
 
 // It only goes by conditions that can't be avoided, so it's never true by mistake.
@@ -56,15 +57,15 @@ fn leave_only_small_sizes(loops: [Loop]) -> Bool {
 
 // Integer sizes are outside a region just when they break one of its limits. This returns a
 // condition for each that large sizes can break.
-fn ways_out(region: [Affine], known: [Affine]) -> List<Affine> {
+fn ways_out(region: [Affine], conditions: [Affine]) -> List<Affine> {
   simplex.without_implied(region)
-    .map(margin => Affine.constant(integer(-1)).sub(margin).tightened())
-    .filter(margin => allows_large_sizes(known + [margin]))
+    .map(fact => Affine.constant(integer(-1)).sub(fact).tightened())
+    .filter(condition => allows_large_sizes(conditions + [condition]))
 }
 
-// Returns none if the conditions that are known already suffice.
-fn condition_for(inner: Loop, outer: [Loop], known: [Affine]) -> Affine? {
-  (travel, facts) = (inner.travel(outer), for_loop.facts_inside(outer, known))
+// Returns none if the conditions already suffice.
+fn condition_for(inner: Loop, outer: [Loop], conditions: [Affine]) -> Affine? {
+  (travel, facts) = (inner.travel(outer), for_loop.facts_inside(outer, conditions))
   unit = inner.step.abs()
   if simplex.lower_bound(travel, facts) is some(bound) and bound.shows(travel, facts, unit) {
     return none
@@ -91,8 +92,9 @@ fn condition_for(inner: Loop, outer: [Loop], known: [Affine]) -> Affine? {
 }
 
 // There has to be a point that meets the conditions, and a way to raise every size from there.
-fn allows_large_sizes(margins: [Affine]) -> Bool {
-  trends = margins.map(margin => margin.sub(Affine.constant(margin.offset)))
-  rises = margins.flat_map(margin => margin.letters()).map(size => Affine.of(size).add_int(-1))
-  simplex.is_consistent(margins) and simplex.is_consistent(trends + rises)
+fn allows_large_sizes(conditions: [Affine]) -> Bool {
+  trends = conditions.map(condition => condition.sub(Affine.constant(condition.offset)))
+  rises =
+    conditions.flat_map(condition => condition.letters()).map(size => Affine.of(size).add_int(-1))
+  simplex.is_consistent(conditions) and simplex.is_consistent(trends + rises)
 }

@@ -3,9 +3,9 @@ import ./complaint
 import ./expansion
 import ./loops
 
-fn expect_conditions(typed: [Text], margins: [Str]) {
-  expected = margins.filter_map(text => expansion.parse_affine(text))
-  expect conditions(nest.read("1", typed)) == expected
+fn expect_conditions(typed: [Text], texts: [Str]) {
+  expected = texts.filter_map(text => expansion.parse_affine(text))
+  expect find_conditions(nest.read("1", typed)) == expected
 }
 
 test "each loop adds at most one condition, and none is repeated" {
@@ -51,7 +51,7 @@ test "the steps may be all that keeps a loop from ending too early" {
 
 test "a loop that leaves only small sizes, or none, is named" {
   typed = each("j = 2i to n", "j = i + 2 to n", "j = i to 1000", "j = 5 to 1", "j = m to 3")
-  expect conditions(nest.read("1", ["i = 1 to n", typed, "k = 1 to p"])) fails TooNarrow {
+  expect find_conditions(nest.read("1", ["i = 1 to n", typed, "k = 1 to p"])) fails TooNarrow {
     typed,
     is_certain: true,
     ..,
@@ -60,7 +60,7 @@ test "a loop that leaves only small sizes, or none, is named" {
 
 test "a loop that's only safe if it's never reached is refused, but not for leaving small sizes" {
   typed = each("j = 2i to n", "j = i + 2 to n", "j = 5 to 1")
-  expect conditions(nest.read("1", ["i = m to n", typed])) fails TooNarrow {
+  expect find_conditions(nest.read("1", ["i = m to n", typed])) fails TooNarrow {
     typed,
     is_certain: false,
     ..,
@@ -70,13 +70,13 @@ test "a loop that's only safe if it's never reached is refused, but not for leav
 test "conditions that only clash together name the later loop" {
   typed = each("k = 2j to n", "k = j + 3 to n")
   clashing = nest.read("1", ["i = 1 to n", "j = 1 to m", "l = i + 1 to m", typed])
-  expect conditions(clashing) fails TooNarrow { typed, is_certain: true, .. }
+  expect find_conditions(clashing) fails TooNarrow { typed, is_certain: true, .. }
 }
 
-fn is_met(margin: Affine, point: Map<Text, Int>) -> Bool {
-  var total = margin.offset
-  for size in margin.letters() {
-    total = total.add(margin.slope(size).mul_int(point["{size}"]))
+fn is_met(condition: Affine, point: Map<Text, Int>) -> Bool {
+  var total = condition.offset
+  for size in condition.letters() {
+    total = total.add(condition.slope(size).mul_int(point["{size}"]))
   }
 
   not total.negative
@@ -93,13 +93,13 @@ test "the same goes for loops with steps" (seed: Int) {
 }
 
 fn expect_right_conditions(typed: [loops.Typed]) {
-  found = conditions(nest.read("1", typed.map(each => each.text()))) catch TooNarrow { .. } {
+  found = find_conditions(nest.read("1", typed.map(each => each.text()))) catch TooNarrow { .. } {
     return
   }
 
   for point in loops.points(-1, 2) {
     least_count = loops.run("1", typed, point).least_count
-    expect if found.all(margin => is_met(margin, point)) {
+    expect if found.all(condition => is_met(condition, point)) {
       least_count >= 0
     } else {
       least_count <= 0
@@ -119,7 +119,7 @@ test "loops that add something at large sizes get conditions, and a refusal's re
     loops.Typed { index: "k", first: each("3", "i + 2", "m + 2"), last: each("i", "j", "n") },
   ]
 
-  _ = conditions(nest.read("1", typed.map(each => each.text()))) catch TooNarrow(found) {
+  _ = find_conditions(nest.read("1", typed.map(each => each.text()))) catch TooNarrow(found) {
     runs = loops.points(7, 9).map(point => loops.run("1", typed, point))
     working = runs.filter(run => run.least_count >= 0)
     expect working.all(run => run.total.top.is_zero())

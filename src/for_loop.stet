@@ -1,5 +1,8 @@
 // The arithmetic of one loop: the values that its index takes, where it stops, and what's known
 // inside it.
+//
+// A fact is a value that's known not to be negative. A condition is a fact about the sizes alone,
+// which the formula assumes, so m - n + 1 stands for m >= n - 1.
 import big { Integer }
 import ./affine { Affine, Point }
 import ./integers { integer }
@@ -111,10 +114,10 @@ pub fn Loop.travel(self, outer: [Loop]) -> Affine {
 
 // What can't be negative inside the loop. The last adds what only holds for integers: inside
 // j = 1 to 2i, i is at least 1 and not just 1/2.
-pub fn Loop.margins(self, outer: [Loop]) -> List<Affine> {
+pub fn Loop.own_facts(self, outer: [Loop]) -> List<Affine> {
   claim every point: Point {
     if @includes(point) and is_inside(outer, point) {
-      every margin in result { margin.value(point) >= 0 }
+      every fact in result { fact.value(point) >= 0 }
     }
   }
 
@@ -122,7 +125,7 @@ pub fn Loop.margins(self, outer: [Loop]) -> List<Affine> {
   [@moved(), @distance(Affine.of(@index), @stop(outer)), span]
 }
 
-// The conditions, and then each loop's margins.
+// The conditions, and then each loop's own facts.
 pub fn facts_inside(loops: [Loop], conditions: [Affine]) -> List<Affine> {
   claim every point: Point {
     if is_reached(loops, conditions, point) {
@@ -131,10 +134,10 @@ pub fn facts_inside(loops: [Loop], conditions: [Affine]) -> List<Affine> {
   }
 
   var facts = copy conditions
-  for depth, each in loops { facts.append(each.margins(loops[..depth])) }
+  for depth, each in loops { facts.append(each.own_facts(loops[..depth])) }
   facts
 }
 
 pub spec fn is_reached(outer: [Loop], conditions: [Affine], point: Point) -> Bool {
-  conditions.all(margin => margin.value(point) >= 0) and is_inside(outer, point)
+  conditions.all(condition => condition.value(point) >= 0) and is_inside(outer, point)
 }

@@ -33,8 +33,7 @@ pub fn NestProof.total(self, depth: Size) -> Str {
   if depth == 0 { @formula } else { @loops[depth - 1].term }
 }
 
-// `margins` are the conditions, as values that mustn't be negative.
-pub fn write(nest: Nest, margins: [Affine]) -> NestProof {
+pub fn write(nest: Nest, conditions: [Affine]) -> NestProof {
   var total = nest.term, proofs = List<LoopProof>()
 
   // A sum is 0 where it has no terms, so a loop's travel is often a factor.
@@ -47,7 +46,7 @@ pub fn write(nest: Nest, margins: [Affine]) -> NestProof {
     uses = Uses.of(written, each, outer)
     proofs.insert(0, LoopProof {
       landing: landing.write(each, outer),
-      reach: reach.write(each, outer, margins),
+      reach: reach.write(each, outer, conditions),
       term: "{notation.write_multivariate(total, travels)}",
       partial_sum: "{written}",
       base: "{uses.base}",
@@ -61,7 +60,7 @@ pub fn write(nest: Nest, margins: [Affine]) -> NestProof {
 
   NestProof {
     formula: "{notation.write_multivariate(total, travels)}",
-    conditions: margins.map(condition.write),
+    conditions: conditions.map(condition.write),
     loops: proofs,
   }
 }
@@ -83,7 +82,7 @@ fn Uses.of(partial_sum: Expression, around: Loop, outer: [Loop]) -> Uses {
 // nothing from `telescoping`, and puts limits in place of an index before it multiplies out.
 pub fn holds(nest: Nest, proof: NestProof) -> Bool {
   claim if succeeds and result {
-    read_conditions(nest, proof.conditions) returns some(margins) and suffice(nest, margins)
+    read_conditions(nest, proof.conditions) returns some(conditions) and suffice(nest, conditions)
   }
 
   all_hold(nest, proof) catch ParseError(_) | Trouble(_) { false }
@@ -91,8 +90,8 @@ pub fn holds(nest: Nest, proof: NestProof) -> Bool {
 
 fn all_hold(nest: Nest, proof: NestProof) -> Bool {
   if proof.loops.size != nest.loops.size { return false }
-  margins = read_conditions(nest, proof.conditions) else return false
-  if not conditions_suffice(nest, margins, proof.loops) { return false }
+  conditions = read_conditions(nest, proof.conditions) else return false
+  if not conditions_suffice(nest, conditions, proof.loops) { return false }
   var term = expand(nest.written)
   if proof.loops.last() is some(innermost) and read(innermost.term) != term { return false }
   for depth, each in reverse nest.loops {
@@ -106,27 +105,27 @@ fn all_hold(nest: Nest, proof: NestProof) -> Bool {
 }
 
 // Returns none unless each is like a limit, and uses only sizes.
-fn read_conditions(nest: Nest, conditions: [Condition]) -> List<Affine>? {
-  margins = conditions
-    .filter_map(each => each.margin())
-    .filter(margin => margin.letters().all(letter => nest.sizes.has(letter)))
-  if margins.size == conditions.size { margins } else { none }
+fn read_conditions(nest: Nest, printed: [Condition]) -> List<Affine>? {
+  conditions = printed
+    .filter_map(each => each.to_affine())
+    .filter(each => each.letters().all(letter => nest.sizes.has(letter)))
+  if conditions.size == printed.size { conditions } else { none }
 }
 
-fn conditions_suffice(nest: Nest, margins: [Affine], proofs: [LoopProof]) -> Bool {
+fn conditions_suffice(nest: Nest, conditions: [Affine], proofs: [LoopProof]) -> Bool {
   require proofs.size == nest.loops.size
-  claim if succeeds and result { suffice(nest, margins) }
+  claim if succeeds and result { suffice(nest, conditions) }
 
   for depth, each in nest.loops {
-    if not reach.holds(each, nest.loops[..depth], margins, proofs[depth].reach) { return false }
+    if not reach.holds(each, nest.loops[..depth], conditions, proofs[depth].reach) { return false }
   }
 
   true
 }
 
-spec fn suffice(nest: Nest, margins: [Affine]) -> Bool {
+spec fn suffice(nest: Nest, conditions: [Affine]) -> Bool {
   every depth in 0..nest.loops.size {
-    reach.never_ends_too_early(nest.loops[depth], nest.loops[..depth], margins)
+    reach.never_ends_too_early(nest.loops[depth], nest.loops[..depth], conditions)
   }
 }
 

@@ -4,7 +4,7 @@ fn pairs(term: Str = "1", inner: Text = "j = i + 1 to n") -> Nest {
   nest.read(term, ["i = 1 to n", inner])
 }
 
-fn proof_of(sum: Nest) -> NestProof { write(sum, coverage.conditions(sum)) }
+fn proof_of(sum: Nest) -> NestProof { write(sum, coverage.find_conditions(sum)) }
 
 test "a proof is written out, and passes the check" {
   good = proof_of(pairs())

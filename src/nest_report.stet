@@ -131,12 +131,14 @@ fn range(nest: Nest, found: NestProof, depth: Size) -> Text {
   bound = reach.bound
   var sources = found.conditions.map(condition => "by the condition {condition}")
   for at, outer in nest.loops[..depth] {
-    sources.append(outer.margins(nest.loops[..at]).map(_ => "inside the loop {loop_title(outer)}"))
+    sources.append(
+      outer.own_facts(nest.loops[..at]).map(_ => "inside the loop {loop_title(outer)}")
+    )
   }
 
   var text = "  Range. Whenever this loop is reached,"
   for at, weight in bound.weights {
-    if not weight.is_zero() { text.add("\n    {reach.margins[at]} >= 0 {sources[at]}") }
+    if not weight.is_zero() { text.add("\n    {reach.facts[at]} >= 0 {sources[at]}") }
   }
 
   if bound.scale.is_zero() {

@@ -13,24 +13,24 @@ import ./simplex
 // The texts are those that get printed.
 pub data Reach {
   bound: Bound,
-  margins: List<Text>,  // the facts: one for each condition, and then each outer loop's
+  facts: List<Text>,    // the conditions, and then each outer loop's own
   scaled_travel: Text,  // the bound's scale times the loop's travel
-  addends: Text,        // the same, as multiples of the margins plus the bound's rest
+  addends: Text,        // the same, as multiples of the facts plus the bound's rest
 }
 
 pub fn write(inner: Loop, outer: [Loop], conditions: [Affine]) -> Reach {
   (travel, facts) = (inner.travel(outer), facts_inside(outer, conditions))
   bound = plainest_bound(travel, inner.step.abs(), facts, conditions.size)
-  margins = facts.map(fact => notation.write_affine(fact))
+  written = facts.map(fact => notation.write_affine(fact))
   var addends = List<Expression>()
   for at, weight in bound.weights {
-    if not weight.is_zero() { addends.push(expression.times(weight, margins[at])) }
+    if not weight.is_zero() { addends.push(expression.times(weight, written[at])) }
   }
 
   if not bound.rest.is_zero() { addends.push(expression.of_integer(bound.rest)) }
   Reach {
     bound,
-    margins: margins.map(margin => "{margin}"),
+    facts: written.map(fact => "{fact}"),
     scaled_travel: "{notation.write_affine(travel.scale(bound.scale))}",
     addends: "{expression.sum_of(addends)}",
   }
@@ -61,8 +61,8 @@ pub fn holds(inner: Loop, outer: [Loop], conditions: [Affine], reach: Reach) -> 
 
   (travel, facts) = (inner.travel(outer), facts_inside(outer, conditions))
   reach.bound.shows(travel, facts, inner.step.abs())
-    and reach.margins.size == facts.size
-    and reach.margins.filter_map(text => parse_affine(text)) == facts
+    and reach.facts.size == facts.size
+    and reach.facts.filter_map(text => parse_affine(text)) == facts
     and [reach.scaled_travel, reach.addends].all(
       text => parse_affine(text) == travel.scale(reach.bound.scale)
     )

@@ -4,8 +4,8 @@ fn triangle() -> Nest { nest.read("1", ["k = 1 to n", "i = k to m"]) }
 
 fn conditions(texts: [Text]) -> List<Affine> { texts.filter_map(text => parse_affine(text)) }
 
-fn passes(reach: Reach, margins: [Text] = ["n", "m - n + 1"]) -> Bool {
-  holds(triangle().loops[1], triangle().loops[..1], conditions(margins), reach)
+fn passes(reach: Reach, assumed: [Text] = ["n", "m - n + 1"]) -> Bool {
+  holds(triangle().loops[1], triangle().loops[..1], conditions(assumed), reach)
 }
 
 fn good() -> Reach {
@@ -13,7 +13,7 @@ fn good() -> Reach {
 }
 
 test "a count is written as a sum of what can't be negative" {
-  expect good().margins == ["n", "m - n + 1", "k - 1", "n - k", "n - 1"]
+  expect good().facts == ["n", "m - n + 1", "k - 1", "n - k", "n - 1"]
   expect good().scaled_travel == "m - k + 1" and good().addends == "(m - n + 1) + (n - k)"
   expect passes(good())
 }
@@ -21,8 +21,8 @@ test "a count is written as a sum of what can't be negative" {
 test "a mistake in any one line fails the check" {
   expect not passes(Reach { ..good(), scaled_travel: "m - k" })
   expect not passes(Reach { ..good(), addends: "(m - n + 1) + (n - k) + 1" })
-  expect not passes(Reach { ..good(), margins: ["n", "m - n + 1", "k - 1", "n - k + 1", "n - 1"] })
-  expect not passes(Reach { ..good(), margins: good().margins + ["1/k"] })
+  expect not passes(Reach { ..good(), facts: ["n", "m - n + 1", "k - 1", "n - k + 1", "n - 1"] })
+  expect not passes(Reach { ..good(), facts: good().facts + ["1/k"] })
   expect not passes(Reach { ..good(), bound: Bound { ..good().bound, rest: integer(1) } })
 }
 

@@ -49,7 +49,7 @@ pub fn solve(problem: Problem) -> Answer {
 pub fn solve_nest(nest: Nest) -> NestProof {
   claim if succeeds { nest_proof.holds(nest, result) returns true }
 
-  candidate = nest_proof.write(nest, coverage.conditions(nest))
+  candidate = nest_proof.write(nest, coverage.find_conditions(nest))
   if not nest_proof.holds(nest, candidate) {
     panic("a formula failed its check, so it wasn't printed")
   }
