@@ -125,7 +125,19 @@ pub fn Loop.own_facts(self, outer: [Loop]) -> List<Affine> {
   [@moved(), @distance(Affine.of(@index), @stop(outer)), span]
 }
 
-// The conditions, and then each loop's own facts.
+// Why a fact holds: it's one of the conditions, or it's true inside one of the loops.
+pub type Source = condition(at: Size) | inside(depth: Size)
+
+pub fn facts_with_sources(loops: [Loop], conditions: [Affine]) -> List<(Affine, Source)> {
+  var facts = List<(Affine, Source)>()
+  for at, condition in conditions { facts.push((condition, :condition(at))) }
+  for depth, each in loops {
+    for fact in each.own_facts(loops[..depth]) { facts.push((fact, :inside(depth))) }
+  }
+
+  facts
+}
+
 pub fn facts_inside(loops: [Loop], conditions: [Affine]) -> List<Affine> {
   claim every point: Point {
     if is_reached(loops, conditions, point) {
@@ -133,9 +145,7 @@ pub fn facts_inside(loops: [Loop], conditions: [Affine]) -> List<Affine> {
     }
   }
 
-  var facts = copy conditions
-  for depth, each in loops { facts.append(each.own_facts(loops[..depth])) }
-  facts
+  facts_with_sources(loops, conditions).map(((fact, _)) => fact)
 }
 
 pub spec fn is_reached(outer: [Loop], conditions: [Affine], point: Point) -> Bool {

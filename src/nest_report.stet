@@ -2,7 +2,7 @@
 // already.
 import ./affine { Affine }
 import ./evaluation { SizeValues }
-import ./for_loop { Loop }
+import ./for_loop { Loop, Source }
 import ./integers { integer }
 import ./letters
 import ./nest { Nest }
@@ -125,20 +125,21 @@ fn span_name(each: Loop) -> Text {
   if each.step.negative { "start - {stop_name(each)}" } else { "{stop_name(each)} - start" }
 }
 
+fn reason(nest: Nest, found: NestProof, source: Source) -> Text {
+  match source {
+    :condition(at) => "by the condition {found.conditions[at]}"
+    :inside(depth) => "inside the loop {loop_title(nest.loops[depth])}"
+  }
+}
+
 // Shows that the induction gets to the loop's stop.
 fn range(nest: Nest, found: NestProof, depth: Size) -> Text {
   (each, reach) = (nest.loops[depth], found.loops[depth].reach)
   bound = reach.bound
-  var sources = found.conditions.map(condition => "by the condition {condition}")
-  for at, outer in nest.loops[..depth] {
-    sources.append(
-      outer.own_facts(nest.loops[..at]).map(_ => "inside the loop {loop_title(outer)}")
-    )
-  }
-
   var text = "  Range. Whenever this loop is reached,"
   for at, weight in bound.weights {
-    if not weight.is_zero() { text.add("\n    {reach.facts[at]} >= 0 {sources[at]}") }
+    (fact, source) = reach.facts[at]
+    if not weight.is_zero() { text.add("\n    {fact} >= 0 {reason(nest, found, source)}") }
   }
 
   if bound.scale.is_zero() {

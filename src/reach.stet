@@ -5,7 +5,7 @@ import ./affine { Affine, Point }
 import ./bound { Bound }
 import ./expansion { parse_affine }
 import ./expression { Expression }
-import ./for_loop { Loop, facts_inside, is_reached }
+import ./for_loop { Loop, Source, facts_inside, facts_with_sources, is_reached }
 import ./integers { integer }
 import ./notation
 import ./simplex
@@ -13,24 +13,24 @@ import ./simplex
 // The texts are those that get printed.
 pub data Reach {
   bound: Bound,
-  facts: List<Text>,    // the conditions, and then each outer loop's own
-  scaled_travel: Text,  // the bound's scale times the loop's travel
-  addends: Text,        // the same, as multiples of the facts plus the bound's rest
+  facts: List<(Text, Source)>,  // one for each of the bound's weights
+  scaled_travel: Text,          // the bound's scale times the loop's travel
+  addends: Text,                // the same, as multiples of the facts plus the bound's rest
 }
 
 pub fn write(inner: Loop, outer: [Loop], conditions: [Affine]) -> Reach {
-  (travel, facts) = (inner.travel(outer), facts_inside(outer, conditions))
-  bound = plainest_bound(travel, inner.step.abs(), facts, conditions.size)
-  written = facts.map(fact => notation.write_affine(fact))
+  (travel, facts) = (inner.travel(outer), facts_with_sources(outer, conditions))
+  bound = plainest_bound(travel, inner.step.abs(), facts.map(((fact, _)) => fact), conditions.size)
+  written = facts.map(((fact, source)) => (notation.write_affine(fact), source))
   var addends = List<Expression>()
   for at, weight in bound.weights {
-    if not weight.is_zero() { addends.push(expression.times(weight, written[at])) }
+    if not weight.is_zero() { addends.push(expression.times(weight, written[at].0)) }
   }
 
   if not bound.rest.is_zero() { addends.push(expression.of_integer(bound.rest)) }
   Reach {
     bound,
-    facts: written.map(fact => "{fact}"),
+    facts: written.map(((fact, source)) => ("{fact}", source)),
     scaled_travel: "{notation.write_affine(travel.scale(bound.scale))}",
     addends: "{expression.sum_of(addends)}",
   }
@@ -62,7 +62,7 @@ pub fn holds(inner: Loop, outer: [Loop], conditions: [Affine], reach: Reach) -> 
   (travel, facts) = (inner.travel(outer), facts_inside(outer, conditions))
   reach.bound.shows(travel, facts, inner.step.abs())
     and reach.facts.size == facts.size
-    and reach.facts.filter_map(text => parse_affine(text)) == facts
+    and reach.facts.filter_map(((text, _)) => parse_affine(text)) == facts
     and [reach.scaled_travel, reach.addends].all(
       text => parse_affine(text) == travel.scale(reach.bound.scale)
     )

@@ -13,7 +13,13 @@ fn good() -> Reach {
 }
 
 test "a count is written as a sum of what can't be negative" {
-  expect good().facts == ["n", "m - n + 1", "k - 1", "n - k", "n - 1"]
+  expect good().facts == [
+    ("n", :condition(0)),
+    ("m - n + 1", :condition(1)),
+    ("k - 1", :inside(0)),
+    ("n - k", :inside(0)),
+    ("n - 1", :inside(0)),
+  ]
   expect good().scaled_travel == "m - k + 1" and good().addends == "(m - n + 1) + (n - k)"
   expect passes(good())
 }
@@ -21,8 +27,10 @@ test "a count is written as a sum of what can't be negative" {
 test "a mistake in any one line fails the check" {
   expect not passes(Reach { ..good(), scaled_travel: "m - k" })
   expect not passes(Reach { ..good(), addends: "(m - n + 1) + (n - k) + 1" })
-  expect not passes(Reach { ..good(), facts: ["n", "m - n + 1", "k - 1", "n - k + 1", "n - 1"] })
-  expect not passes(Reach { ..good(), facts: good().facts + ["1/k"] })
+  var wrong_fact = good()
+  wrong_fact.facts[3].0 = "n - k + 1"
+  expect not passes(wrong_fact)
+  expect not passes(Reach { ..good(), facts: good().facts + [("1/k", :inside(0))] })
   expect not passes(Reach { ..good(), bound: Bound { ..good().bound, rest: integer(1) } })
 }
 
