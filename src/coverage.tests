@@ -67,6 +67,19 @@ test "a loop that's only safe if it's never reached is refused, but not for leav
   }
 }
 
+test "a pass that only a fraction would reach doesn't show that a loop leaves only small sizes" {
+  typed: List<loops.Typed> = [
+    loops.Typed { index: "i", first: "1", last: "1" },
+    loops.Typed { index: "j", first: "-2i - 3", last: "4", step: 2 },
+    loops.Typed { index: "k", first: "-1", last: "2i - 2j + 2" },
+    loops.Typed { index: "l", first: "6", last: "2i - 2j + 5" },
+  ]
+
+  expect loops.run("1", typed, Map()).least_count >= 0
+  sum = nest.read("1", typed.map(each => each.text()))
+  expect find_conditions(sum) fails TooNarrow { is_certain: false, .. }
+}
+
 test "conditions that only clash together name the later loop" {
   typed = each("k = 2j to n", "k = j + 3 to n")
   clashing = nest.read("1", ["i = 1 to n", "j = 1 to m", "l = i + 1 to m", typed])

@@ -1,5 +1,5 @@
 // Finds the sizes at which a loop is reached and ends too early, by eliminating the outer indexes.
-// Each answer is a list of values, and stands for the sizes that make none of them negative.
+// Each answer is a list of facts, and stands for the sizes at which they all hold.
 import ./affine { Affine }
 import ./for_loop { Loop }
 import ./integers { integer }
@@ -17,7 +17,9 @@ pub fn possible(inner: Loop, outer: [Loop], conditions: [Affine]) -> List<Affine
 pub fn certain(inner: Loop, outer: [Loop], conditions: [Affine]) -> List<Affine> {
   var facts = too_early(inner, outer, conditions)
 
-  // Each index comes to stand for its count of steps, which may be any integer between its limits.
+  // Eliminating an index only shows that some integer lies between its limits, and a step could
+  // skip that one. So first + step*index is put in its place. The index then counts steps, and
+  // every integer between its limits is a pass that the loop makes.
   for each in reverse outer {
     change = each.first.add_multiple(each.step.sub_int(1), Affine.of(each.index))
     facts = facts.map(fact => fact.add_multiple(fact.slope(each.index), change))
