@@ -1,9 +1,20 @@
-// These tests run the real main on a simulated machine.
+// Runs the real main on a simulated machine. The tests in end_to_end/ share these helpers.
 import server/scenarios { CommandResult, run_command }
-import ./model
-import ./parser
 
-fn with_tool(scene: fn()) { scenarios.run(main, autostart: false, scene) }
+pub fn with_tool(scene: fn()) { scenarios.run(main, autostart: false, scene) }
+
+pub fn expect_refused(arguments: Str, message: Str) {
+  outcome = run_command(arguments)
+  expect outcome.exit_code == 2 and outcome.stdout == ""
+  expect outcome.stderr.contains(message)
+}
+
+// Quotes the term, and gives each loop its --for.
+pub fn over(term: Str, loops: [Str]) -> Text {
+  "'{term}'" + loops.map(typed => " --for '{typed}'").join("")
+}
+
+pub const pairs: List<Str> = ["i = 1 to n", "j = i + 1 to n"]
 
 test "a formula comes with the ratio and a proof" with scenarios {
   stdout = """
@@ -97,75 +108,6 @@ test "odd terms still get a sensible report" with scenarios {
   })
 }
 
-test "a verdict says what was ruled out, and why" with scenarios {
-  stdout = """
-    The sum of k^2*k! for k = 1 to n has no hypergeometric formula.
-
-    Ruled out: any formula that holds for all large n, and that adds a fixed number of pieces, each
-      a product or quotient of polynomials, powers such as 2^n and factorials such as (2*n + 1)!.
-    Not ruled out: a formula that uses other functions, such as harmonic numbers, integrals or
-      rounding, or an approximation.
-
-    Why
-      Neighboring terms have the ratio
-        (k + 1)^3/k^2 = A(k)/B(k) * C(k + 1)/C(k)
-      with
-        A(k) = k + 1
-        B(k) = 1
-        C(k) = k^2
-      No root of B is 0, 1, 2, ... more than a root of A. So by Gosper's theorem, such a formula
-      exists only if some polynomial X solves
-        A(k)*X(k + 1) - B(k - 1)*X(k) = C(k)
-      Comparing the highest powers of k shows that X has degree at most 1.
-        X(k) = 1 makes the left side k
-        X(k) = k makes the left side k^2 + k + 1
-      No sum of constant multiples of these is C(k), so there is no such X.
-
-    """
-  with_tool(() => {
-    expect run_command("'k^2 k!'") == CommandResult { exit_code: 1, stdout }
-  })
-}
-
-test "each kind of verdict has its own reason" with scenarios {
-  with_tool(() => {
-    expect run_command("k!").stdout.contains("the left side has a higher degree than the right")
-    expect run_command("k^6*k!").stdout.contains("linear equations that contradict each other")
-    expect run_command("2^k+1/k").stdout.contains("One part is 1/k, and its neighbors")
-  })
-}
-
-test "less is ruled out when the term uses the limit" with scenarios {
-  with_tool(() => {
-    verdict = run_command(each("n/k", "'2^(n - k)/k'"))
-    expect verdict.exit_code == 1
-    expect verdict.stdout.contains("has no telescoping hypergeometric formula")
-    expect verdict.stdout.contains(
-      "Not ruled out: a formula that only holds when the sum stops at n"
-    )
-  })
-}
-
-test "an undefined term is reported, and gets no formula" with scenarios {
-  with_tool(() => {
-    stderr = """
-      closed-form: the term is undefined at k = 5, where it divides by k - 5, which is 0.
-      So the sum has no value for any n >= 3, and no formula is given.
-
-      """
-    expect run_command("'(k^2 - 25)/(k - 5)' --to 2n") == CommandResult { exit_code: 3, stderr }
-    expect run_command("'(k^2 - 25)/(k - 5)' --from 6").exit_code == 0
-    expect run_command("'k*(k - 1)!' --from 0").stderr
-      .contains("at k = 0, where it takes the factorial of k - 1, which is negative")
-  })
-}
-
-fn expect_refused(arguments: Str, message: Str) {
-  outcome = run_command(arguments)
-  expect outcome.exit_code == 2 and outcome.stdout == ""
-  expect outcome.stderr.contains(message)
-}
-
 test "what can't be handled is refused, with no verdict" with scenarios {
   with_tool(() => {
     expect_refused(
@@ -242,13 +184,6 @@ test "--at changes nothing for a sum with no formula" with scenarios {
     expect run_command("{term} --at 'n = 3'") == run_command(term)
   })
 }
-
-// Quotes the term, and gives each loop its --for.
-fn over(term: Str, loops: [Str]) -> Text {
-  "'{term}'" + loops.map(typed => " --for '{typed}'").join("")
-}
-
-const pairs: List<Str> = ["i = 1 to n", "j = i + 1 to n"]
 
 test "nested loops get a formula, its conditions and a proof for each loop" with scenarios {
   stdout = """
@@ -419,8 +354,6 @@ test "a term that loops can't have is refused and named, and gets no verdict" wi
     expect_refused(over("j*j!", pairs), "the factorial of j, in j!.")
     expect_refused(over("2^(i*j)", pairs), "the exponent i*j.")
     expect_refused(over("x^j", pairs), "can't handle x^j.")
-    stderr = "closed-form: the term is undefined, since it divides by 0, which is 0. No formula is given.\n"
-    expect run_command(over("j + 0/0", pairs)) == CommandResult { exit_code: 3, stderr }
   })
 }
 
@@ -630,44 +563,6 @@ test "a value shows how its sum was read" with scenarios {
     expect run_command("{mixed} --at 'n = 4, c = 5'") == CommandResult {
       stdout: "225\n",
       stderr: "The sum of i*(n - j) + n*(j + 1) + c*(j - i) for i = 1 to n, for j = i to n.\n",
-    }
-  })
-}
-
-fn expect_undefined(arguments: Str, at: Int, is_warned: Bool) {
-  outcome = run_command(arguments)
-  expect outcome.exit_code == 3 and outcome.stdout == ""
-  expect outcome.stderr.contains("undefined at k = {at}, ")
-  expect outcome.stderr.contains("The term may be undefined earlier too") == is_warned
-}
-
-test "the first undefined point is reported, or else there's a warning" with scenarios {
-  with_tool(() => {
-    expect_undefined("'1/(k*(10 - k)!)' --from 0", 0, is_warned: false)
-    expect_undefined("'1/((5 - k)!*(k - 2))'", 2, is_warned: false)
-    expect_undefined("'1/(2^k - 4) + 1/(k - 9)'", 9, is_warned: true)
-    expect_undefined("'1/(2^k - 4) + 1/(k - 9)' --from 9", 9, is_warned: false)
-  })
-}
-
-test "no operation on any part hides an earlier point without a warning" with scenarios {
-  parts = ["k - 2", "2^k - 4", "k^k - 4", "(7 - k)! - 6", "(k - 3)*(7 - k)!", "(7 - k)! - (6 - k)!"]
-  operation = each(
-    "1/(X)",
-    "(X)^-2",
-    "(X)^(k - 5)",
-    "0^(0*(X) + k - 2)",
-    "(0/(X) + k)!",
-    "(X - X - 1 + k^2 - k)!",
-  )
-  with_tool(() => {
-    for part in parts {
-      term = operation.replace("X", "({part})") + " + 1/(k - 9)"
-      written = parser.parse(term)
-      first = List.filled_by(9, at => at + 1).first_where(k => model.value(written, k, 0) is none)
-      stderr = run_command("'{term}'").stderr
-      expect stderr.contains("undefined at k = {first else panic("9 is undefined")}, ")
-        or stderr.contains("The term may be undefined earlier too")
     }
   })
 }
