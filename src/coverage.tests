@@ -100,7 +100,9 @@ test "no count is negative inside the conditions, and some loop is empty outside
   expect_right_conditions(loops.draw(edit rng))
 }
 
-test "the same goes for loops with steps" (seed: Int) {
+test "with steps, no count is negative inside the conditions, and some loop is empty outside them" (
+  seed: Int,
+) {
   var rng = random.new(seed)
   expect_right_conditions(loops.draw_with_steps(edit rng))
 }

@@ -1,5 +1,5 @@
+import ./drawn_terms
 import ./model { Exact }
-import ./nested
 import ./parser
 
 fn read(text: Str) -> Multivariate { expand(parser.parse(text)) }
@@ -71,7 +71,7 @@ fn value_of(value: Multivariate, k: Int, n: Int) -> Exact? {
 test "whatever is accepted is defined everywhere, and keeps its value" {
   var accepted = 0
   for seed in 0..600 {
-    tree = nested.draw(seed, nested.Depth(seed % 3 + 1))
+    tree = drawn_terms.draw(seed, drawn_terms.Depth(seed % 3 + 1))
     value = read(tree.typed()) catch Trouble(_) { continue }
     accepted += 1
     for k in -3..=3 {

@@ -22,7 +22,7 @@ test "factorials of one slope cancel" {
   expect factorial(1, 0).mul(factorial(1, 1, -1)) == Term.of(whole([1, 1]).reciprocal())
 }
 
-test "the ratio of neighboring terms" {
+test "the ratio of neighboring terms takes in powers and factorials" {
   central_binomial = factorial(2, 0).mul(factorial(1, 0, -2))
   expect central_binomial.neighbor_ratio() == whole([2, 4]).mul(whole([1, 1]).reciprocal())
   expect Term { ..power_of(3), coefficient: whole([0, 1]) }.neighbor_ratio()

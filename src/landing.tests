@@ -14,7 +14,7 @@ test "the distance to the stop is written as a sum of multiples of the step" {
   expect write(odd_pairs()[1], odd_pairs()[..1]) == good() and passes(good())
 }
 
-test "a mistake in any one line fails the check" {
+test "a mistake in any one line of a landing fails the check" {
   expect not passes(Landing { ..good(), span: "2*n - i" })
   expect not passes(Landing { ..good(), addends: "2*n - (i - 1)" })
   expect not passes(Landing { ..good(), multiples: [each((0, "i"), (1, "j - i"))] })

@@ -6,7 +6,7 @@ fn pairs(term: Str = "1", inner: Text = "j = i + 1 to n") -> Nest {
 
 fn proof_of(sum: Nest) -> NestProof { write(sum, coverage.find_conditions(sum)) }
 
-test "a proof is written out, and passes the check" {
+test "a proof for loops is written out, and passes the check" {
   good = proof_of(pairs())
   expect good.formula == "n*(n - 1)/2" and "{good.conditions}" == "[n >= 0]"
   expect good.loops[1] == LoopProof {

@@ -29,7 +29,7 @@ test "a wrong partial sum fails the check" {
   expect not holds(squares(), proof_from(squares(), "k(k + 1)(2k + 1)/6 + {error}"))
 }
 
-test "a mistake in any one line fails the check" {
+test "a mistake in any one line of a proof fails the check" {
   good = proof_of_squares()
   error = each(" + 1", " + 0/0", " + x", " +")
   expect not holds(squares(), Proof { ..good, formula: good.formula + error })

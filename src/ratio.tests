@@ -1,6 +1,6 @@
+import ./drawn_terms
 import ./input { BadTerm }
 import ./model
-import ./nested
 
 fn sum_of(term: Str) -> Problem { problem.read(term, "1", "n") }
 fn written(sum: Problem) -> List<Ratio> { sum.term.terms.map(part => write(sum, part)) }
@@ -44,7 +44,7 @@ test "no part may be left out or listed twice" {
 }
 
 test "the ratios lead from each term to the next, on a calculator" (seed: Int) {
-  tree = nested.draw(seed, 2)
+  tree = drawn_terms.draw(seed, 2)
   sum = problem.read(tree.typed(), "4", "n") catch BadTerm { trouble: :undefined(_), .. } { return }
   ratios = written(sum)
   expect all_hold(sum, ratios)

@@ -24,7 +24,7 @@ test "a count is written as a sum of what can't be negative" {
   expect passes(good())
 }
 
-test "a mistake in any one line fails the check" {
+test "a mistake in any one line of a loop's range proof fails the check" {
   expect not passes(Reach { ..good(), scaled_travel: "m - k" })
   expect not passes(Reach { ..good(), addends: "(m - n + 1) + (n - k) + 1" })
   var wrong_fact = good()

@@ -20,7 +20,7 @@ fn product(factors: [(Shape, Distance)]) -> Polynomial {
   total
 }
 
-test "agrees with trying each shift" (
+test "the shifts that are found agree with trying each one" (
   left: List<(Shape, Distance)>,
   right: List<(Shape, Distance)>,
 ) {

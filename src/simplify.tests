@@ -1,7 +1,7 @@
+import ./drawn_terms { Depth, Tree }
 import ./input { BadTerm }
 import ./integers { integer }
 import ./model { Exact, Piece, Small }
-import ./nested { Depth, Tree }
 import ./parser
 import ./problem
 
@@ -83,7 +83,11 @@ fn Combination.value(self, k: Int, n: Int) -> Exact {
   Exact { top: number.numerator, bottom: number.denominator }
 }
 
-test "agrees with a calculator" (left: List<Piece>, right: List<Piece>, start: Small) {
+test "a simplified term agrees with a calculator" (
+  left: List<Piece>,
+  right: List<Piece>,
+  start: Small,
+) {
   weight = each("1", "-n*3^n")
   text = "{model.product_text(left)} + ({weight})*({model.product_text(right)})^2"
   written = parser.parse(text)
@@ -129,14 +133,14 @@ test "nested terms agree with a calculator" (
   start: Start,
   may_fall: Bool,
 ) {
-  tree = nested.draw(seed, depth, may_fall)
+  tree = drawn_terms.draw(seed, depth, may_fall)
   _ = expect_agreement(tree, start)
 }
 
 test "many deep terms are accepted, and many are undefined" {
   var accepted = 0
   for seed in 0..200 {
-    if expect_agreement(nested.draw(seed, 3), seed % 6) { accepted += 1 }
+    if expect_agreement(drawn_terms.draw(seed, 3), seed % 6) { accepted += 1 }
   }
 
   expect 50 <= accepted <= 150

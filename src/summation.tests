@@ -1,15 +1,15 @@
 import random
+import ./drawn_terms
 import ./input { BadTerm }
 import ./loops
 import ./model { Exact, Piece, Small }
-import ./nested
 import ./parser
 
 fn formula(term: Str, from: Str = "1", to: Str = "n") -> Text? {
   if solve(problem.read(term, from, to)) is :formula(found) { found.formula } else { none }
 }
 
-test "sums of polynomials" {
+test "sums of polynomials get their usual formulas" {
   expect formula("0") == "0"
   expect formula("1") == "n"
   expect formula("k") == "n*(n + 1)/2"
@@ -18,7 +18,7 @@ test "sums of polynomials" {
   expect formula("2k - 1") == "n^2"
 }
 
-test "sums of powers and factorials" {
+test "sums of powers and factorials get their usual formulas" {
   expect formula("2^k", from: "0") == "2^(n + 1) - 1"
   expect formula("k*2^k") == "(n - 1)*2^(n + 1) + 2"
   expect formula("k/2^k") == "2 - (n + 2)/2^n"
@@ -29,7 +29,7 @@ test "sums of powers and factorials" {
   expect formula("2^k + k*k! + 1") == "2^(n + 1) + (n + 1)! + n - 3"
 }
 
-test "sums of fractions" {
+test "sums of fractions get their usual formulas" {
   expect formula("1/(k(k + 1))") == "n/(n + 1)"
   expect formula("1/k - 1/(k + 1)") == "n/(n + 1)"
   expect formula("1/(k(k + 2))") == "n*(3*n + 5)/(4*(n + 1)*(n + 2))"
@@ -50,7 +50,7 @@ test "a formula is found across any gap between factors" {
   expect formula("1/(k^2 + 1) - 1/((k + {gap})^2 + 1)") is not none
 }
 
-test "the sums that loops give" {
+test "a formula follows the start and the end of its range" {
   expect formula("n - i - 1", from: "0", to: "n - 1") == "n*(n - 1)/2"
   expect formula("j*2^(h - j)", from: "0", to: "h") == "2^(h + 1) - (h + 2)"
   expect formula("(-1)^k*k", to: "2n") == "n"
@@ -58,7 +58,7 @@ test "the sums that loops give" {
   expect formula("(-1)^k", from: "10^30") == "(-1)^n/2 + 1/2"
 }
 
-test "famous sums that have no formula" {
+test "famous sums that have no formula get a verdict" {
   term = each("1/k", "1/k^2", "k!", "1/k!", "2^k/k", "(-1)^k/k", "(2k)!/k!^2", "1/(k^2 + 1)")
   expect formula(term) is none
   expect formula("{term} + k*3^k") is none
@@ -114,7 +114,7 @@ test "any formula is the true sum" (left: List<Piece>, right: List<Piece>, start
 }
 
 test "a planted formula is found in a nested term" (seed: Int, start: Small, end: End) {
-  (tree, first) = (nested.draw(seed, 2), start + 3)
+  (tree, first) = (drawn_terms.draw(seed, 2), start + 3)
   term = "{tree.typed("(k + 1)")} - ({tree.typed()})"
   sum = problem.read(term, "{first}", end.text) catch BadTerm { trouble: :undefined(found), .. } {
     at = found.at?.to_int() else panic("the point is small")
@@ -141,7 +141,7 @@ test "wherever its conditions hold, a formula is what the loops add up" (seed: I
   expect_what_loops_add(loops.draw(edit rng), edit rng)
 }
 
-test "so it is for loops with steps" (seed: Int) {
+test "wherever its conditions hold, a formula is what loops with steps add up" (seed: Int) {
   var rng = random.new(seed)
   expect_what_loops_add(loops.draw_with_steps(edit rng), edit rng)
 }

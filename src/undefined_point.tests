@@ -1,4 +1,4 @@
-import ./nested
+import ./drawn_terms
 import ./simplify { expect_agreement, trouble_with }
 
 test "the earliest undefined point is the one reported" {
@@ -25,6 +25,6 @@ test "a part that's refused, or is too large, may hide an earlier point" {
 
 test "a factorial such as (5 - k)! hides no earlier point" {
   for seed in 0..600 {
-    _ = expect_agreement(nested.draw(seed, 2, may_fall: true), seed % 4 - 3)
+    _ = expect_agreement(drawn_terms.draw(seed, 2, may_fall: true), seed % 4 - 3)
   }
 }

@@ -31,7 +31,7 @@ test "less is ruled out just when the term changes with the length" {
   expect not holds(sum_of(wide), Verdict { ..verdict_on(wide), kind: :telescoping })
 }
 
-test "a mistake in any one line fails the check" {
+test "a mistake in any one line of a verdict fails the check" {
   (sum, good) = (sum_of("k^2*k!"), verdict_on("k^2*k!"))
   error = each(" + 1", " + k", " + x", " +", "*0")
   [first, second] = good.trials else panic("the bound is 1")

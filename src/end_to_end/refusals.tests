@@ -129,6 +129,17 @@ test "loops that work for some large sizes aren't said to leave only small ones"
     subtle = ["i = -1 to -1", "j = 3i to i + 3 by 2", "k = 2i + 4j + 11 to -1 by -2", last]
     expect_refused(over("1", subtle), "can't handle the loop {last}. ")
     expect_refused(over("1", subtle), "found no conditions")
+
+    // Here the last loop would only end too early between two values of j.
+    between = [
+      "i = 1 to 1",
+      "j = -2i - 3 to 4 by 2",
+      "k = -1 to 2i - 2j + 2",
+      "l = 6 to 2i - 2j + 5",
+    ]
+    expect_refused(over("1", between), "found no conditions")
+
+    // This loop really does leave only small sizes.
     expect_refused(
       over("1", ["i = 1 to n", "j = 2i to n"]),
       "would leave only small sizes, or none",
