@@ -1,6 +1,7 @@
 #!/usr/bin/env python3
 """Large numbers that only say where a sum lies mustn't make it slow, or change its formula."""
-from reader import run, value
+from program import run_range
+from reader import value
 
 # K stands for the index.
 TERMS = [
@@ -18,7 +19,7 @@ TERMS = [
 
 
 def formula(term, first, last):
-    outcome = run(term, first, last, seconds=30)
+    outcome = run_range(term, first, last, seconds=30)
     assert outcome.returncode == 0, (term, first, last, outcome.stderr)
     return outcome.stdout.splitlines()[2]
 

@@ -3,8 +3,7 @@
 
 Each is compared with adding up the terms one by one, modulo a prime.
 """
-import os
-import subprocess
+from program import run
 
 PRIME = 2**61 - 1
 
@@ -31,9 +30,9 @@ def residue(digits):
 
 
 for term, length, term_at in SUMS:
-    command = [os.environ["PROGRAM"], term, "--at", f"n = {length}"]
-    printed = subprocess.run(command, capture_output=True, text=True, timeout=30, check=True).stdout
-    numerator, _, denominator = printed.strip().partition("/")
+    outcome = run(term, "--at", f"n = {length}", seconds=30)
+    assert outcome.returncode == 0, (term, outcome.stderr)
+    numerator, _, denominator = outcome.stdout.strip().partition("/")
     top, bottom = 0, 1
     for above, below in map(term_at, range(1, length + 1)):
         top, bottom = (top * below + above * bottom) % PRIME, bottom * below % PRIME

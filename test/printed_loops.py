@@ -5,11 +5,10 @@ Each line of each loop's proof has to hold at every pass that reaches the loop. 
 follow the chosen ones, and last come sums of six loops, which have to be quick.
 """
 import itertools
-import os
 import random
 import re
-import subprocess
 
+from program import run
 from reader import value
 
 
@@ -17,10 +16,9 @@ def typed(loop):
     return "{} = {} to {}".format(*loop) + (f" by {loop[3]}" if loop[3] != 1 else "")
 
 
-def run(term, loops, *more):
+def run_loops(term, loops, *more):
     options = [word for loop in loops for word in ["--for", typed(loop)]]
-    command = [os.environ["PROGRAM"], term, *options, *more]
-    return subprocess.run(command, capture_output=True, text=True, timeout=30)
+    return run(term, *options, *more, seconds=30)
 
 
 def limits(loop, point):
@@ -99,7 +97,7 @@ def check(term, loops, report):
     for numbers in itertools.product([-1, 0, 1, 3], repeat=len(sizes)):
         point = dict(zip(sizes, numbers))
         unmet = [each for each in conditions if value("({}) - ({})".format(*each.split(" >= ")), **point) < 0]
-        outcome = run(term, loops, "--at", ", ".join(f"{size} = {point[size]}" for size in sizes))
+        outcome = run_loops(term, loops, "--at", ", ".join(f"{size} = {point[size]}" for size in sizes))
         if unmet:
             assert least_count(loops, point) <= 0, point
             assert (outcome.returncode, outcome.stdout) == (2, "") and unmet[0] in outcome.stderr
@@ -115,7 +113,7 @@ def check(term, loops, report):
 def check_answer(term, loops):
     """Returns whether there was a formula."""
     print(term, loops)
-    outcome = run(term, loops)
+    outcome = run_loops(term, loops)
     if outcome.returncode == 0:
         check(term, loops, outcome.stdout)
         return True
@@ -198,5 +196,5 @@ for text in [
 ]:
     term, loops = "(i + j + k + l + p + q)^3", loops_of(text)
     point = {size: 3 if size.isupper() else 2 for size in set(re.findall(r"\b[a-fA-Fn]\b", text))}
-    outcome = run(term, loops, "--at", ", ".join(f"{size} = {point[size]}" for size in point))
+    outcome = run_loops(term, loops, "--at", ", ".join(f"{size} = {point[size]}" for size in point))
     assert outcome.stdout == f"{total(term, loops, point)}\n", outcome

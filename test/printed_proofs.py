@@ -8,7 +8,8 @@ terms, drawn at random and made to telescope.
 import random
 import re
 
-from reader import check_ratio, check_undefined, draw_term, run, value
+from program import run_range
+from reader import check_ratio, check_undefined, draw_term, value
 
 # The term, the first index and the last.
 SUMS = [
@@ -71,7 +72,7 @@ def check(term, first, last, outcome):
 
 
 for case in SUMS:
-    check(*case, run(*case))
+    check(*case, run_range(*case))
 
 rng = random.Random(1)
 formulas = 0
@@ -79,7 +80,7 @@ for _ in range(120):
     planted = draw_term(rng, 2)
     term = f"{planted.replace('K', '(k + 1)')} - {planted.replace('K', 'k')}"
     case = (term, rng.randint(-1, 3), rng.choice(["n", "n - 1", "2*n + 1"]))
-    outcome = run(*case)
+    outcome = run_range(*case)
     if outcome.returncode == 3:
         check_undefined(term, case[1], outcome.stderr)
     else:

@@ -8,7 +8,8 @@ import random
 import re
 from fractions import Fraction
 
-from reader import check_ratio, check_undefined, draw_term, run, value
+from program import run_range
+from reader import check_ratio, check_undefined, draw_term, value
 
 TERMS = [
     "1/k",
@@ -107,13 +108,13 @@ def check(term, first, outcome, is_large=False):
 
 assert [shift for shift in range(6) if share_a_root([3, 1], [-2, 1, 1], shift)] == [1, 4]
 for term in TERMS + LARGE_TERMS:
-    check(term, 1, run(term, 1), is_large=term in LARGE_TERMS)
+    check(term, 1, run_range(term, 1), is_large=term in LARGE_TERMS)
 
 rng = random.Random(2)
 verdicts = 0
 for _ in range(120):
     term, first = draw_term(rng, 2).replace("K", "k"), rng.randint(-1, 3)
-    outcome = run(term, first)
+    outcome = run_range(term, first)
     if outcome.returncode == 3:
         check_undefined(term, first, outcome.stderr)
     elif outcome.returncode != 0:

@@ -1,8 +1,6 @@
 """What the scripts share: Python's reading of an expression, and terms drawn at random."""
 import math
-import os
 import re
-import subprocess
 import sys
 from fractions import Fraction
 
@@ -22,11 +20,6 @@ def value(text, **variables):
     code = re.sub(r"(?<!Exact)\(", "Exact(", code)
     names = {name: Exact(number) for name, number in variables.items()}
     return eval(code, {"Exact": Exact, "FACTORIAL": None}, names)
-
-
-def run(term, first, last="n", seconds=None):
-    command = [os.environ["PROGRAM"], term, "--from", str(first), "--to", last]
-    return subprocess.run(command, capture_output=True, text=True, timeout=seconds)
 
 
 def check_ratio(part, ratio, first, n):

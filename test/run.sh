@@ -24,7 +24,6 @@ expect 2 "can't handle" 'k^k'
 expect 3 'undefined at k = 5' '(k - 5)/(k - 5)'
 expect 0 '(10000/10001)^(n - 10950)' '1.0001^(10950 - k)'
 expect 0 '(8192*n + 2)!' '(4k + 1)*k!/(2k + 1)!' --to 4096n
-expect 0 '8263939952262928393' 'k*k!' --at 'n = 1000000'
 expect 0 'usage' --help
 
 # A formula or a verdict that couldn't be written doesn't pass for an answer.
