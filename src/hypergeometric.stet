@@ -243,11 +243,7 @@ pub fn Combination.mul(self, other: Combination) -> Combination {
   for ours in @terms {
     invariant if are_positive { products.all(term => term.has_positive_slopes()) }
 
-    for theirs in other.terms {
-      invariant if are_positive { products.all(term => term.has_positive_slopes()) }
-
-      products.push(ours.mul(theirs))
-    }
+    for theirs in other.terms { products.push(ours.mul(theirs)) }
   }
 
   Combination(products)
