@@ -27,9 +27,6 @@
   `1 --for 'i = 1 to n'` gets the report for loops.
 - A letter that's refused as a function is reported before anything else about the term's parts, even
   an undefined point. The words `to` and `by` don't count as a `--for` using their letters.
-- An exponent, a factorial or a gap between factors that would have to be worked out is refused
-  above a billion, as is the multiple in `--to`. That goes for a value too, such as `2^n` at 10^10. An
-  expression that's nested 500 deep is refused.
 
 ### A single sum
 - The range is every index from the first on. So `1/(k - 1000)` is reported as undefined, even
